@@ -1,0 +1,27 @@
+# Notes
+
+## Open questions about the spec
+- **How wide is the doubtful band?** The spec says only "near 22.5 degrees abaft the beam". It's 5°
+  on each side of that line, edges included, since Annex I of the collision rules lets a light show
+  up to 5° past its sector. `--band` changes it.
+- **Whose band?** Both. A target is doubtful if she's in own ship's band, and also if own ship is in
+  hers, since then it's own ship that can't be sure whether she's overtaking.
+- **Is a target in the band "doubtful" or "overtaking"?** Doubtful, even in the half of the band
+  that's abaft the line. The picture adds who has to assume that she's overtaking.
+- **How nearly ahead is head-on?** Each vessel has the other within 6° of her bow, edges included.
+  `--head-on` changes it.
+- **What about a target that isn't coming closer?** The spec has four labels, and gives every target
+  one. So labels go by positions and headings alone, and a vessel that's dropping astern is still
+  labelled overtaking. The picture says beside the label that the range is opening.
+- **Is motion in own ship's frame relative to her?** No. It's still each vessel's ground track,
+  turned with the rest of the scene.
+
+## Rules that must always hold
+1. Every relative bearing is a whole number of tenths of a degree from 0 to 3599, measured clockwise
+   from the bow.
+2. Each target gets exactly one label: overtaking, crossing, head-on or doubtful.
+3. A target in the doubtful band is never labelled crossing.
+4. The band that's shaded is the band that the labels go by.
+5. Sectors follow the heading and never the track. Motion follows the track and never the heading.
+6. Turning a scene into own ship's frame leaves every distance between vessels unchanged.
+7. A mistake in a scene is reported, and never drawn as if it were something else.
