@@ -1,0 +1,64 @@
+const own_line = "own Osprey: east 1, north -2, heading 045, course 060.5, speed 12\n"
+const motion = "heading 1, course 2, speed 3"
+
+test "a scene is read, with either kind of position" {
+  situation = parse("""
+    # A comment
+    title In a tideway
+
+    {own_line}
+    target Queen Mary 2: speed 0,course 360,  heading\t270, north 1.5, east -0.25
+    target Pilot: No. 1: bearing 090, range 2.5, {motion}
+    """)
+
+  expect situation.title == "In a tideway"
+  expect situation.own
+    == Vessel { name: "Osprey", east: 1.0, north: -2.0, heading: 450, course: 605, speed: 12.0 }
+  expect situation.targets == [
+    Vessel { name: "Queen Mary 2", east: -0.25, north: 1.5, heading: 2700, course: 0, speed: 0.0 },
+    Vessel { name: "Pilot: No. 1", east: 3.5, north: -2.0, heading: 10, course: 20, speed: 3.0 },
+  ]
+}
+
+expect parse("\u{feff}{own_line.replace("\n", "\r\n")}") == parse(own_line)
+
+fn complaint(text: Str) -> Text {
+  _ = parse(text) catch mistake { return mistake.message() }
+  "it was accepted"
+}
+
+expect complaint("# nothing") == "the scene has no own ship"
+expect complaint("\nship A") == "line 2: a line has to start with title, own, target or #"
+
+expect complaint("{own_line}target A: east 0, north 0, heading 0, course 0")
+  == "line 2: speed is missing"
+
+expect parse("title a\ntitle b") fails Mistake.at(2, :second_title)
+expect parse("{own_line}{own_line}") fails Mistake.at(2, :second_own_ship)
+expect parse("target A: east 1, north 1, {motion}") fails Mistake.at(1, :target_before_own_ship)
+expect parse("own A: bearing 1, range 1, {motion}") fails Mistake.at(1, :own_ship_by_bearing)
+expect parse(each("own", "own : east 1", "own A east 1")) fails Mistake.at(1, :no_name)
+
+fn problem_with(fields: Str) -> Problem? {
+  _ = parse("{own_line}target A: {fields}") catch Mistake.at(_, problem) { return problem }
+  none
+}
+
+expect problem_with("east 1,5, north 1, {motion}") == :unknown_field("5")
+expect problem_with("east 1, east 1, north 1, {motion}") == :repeated(:east)
+expect problem_with("bearing 10, {motion}") == :missing(:range)
+expect problem_with("east 1, north 1, heading 1, speed 1") == :missing(:course)
+expect problem_with("east 1 north 1, {motion}") == :bad_value(:east)
+
+expect problem_with("east {each("NaN", "inf", "10801", "")}, north 1, {motion}")
+  == :bad_value(:east)
+
+expect problem_with("bearing 112.55, range 1, {motion}") == :bad_value(:bearing)
+expect problem_with("bearing 10, range -1, {motion}") == :bad_value(:range)
+expect problem_with("east 1, north 1, heading 361, course 0, speed 1") == :bad_value(:heading)
+expect problem_with("east 1, north 1, heading 0, course 0, speed -1") == :bad_value(:speed)
+expect problem_with("east 1, bearing 10, range 1, {motion}") == :two_positions
+expect problem_with("bearing 90, range 10800, {motion}") == :off_the_chart
+expect problem_with("east 1, north -2, {motion}") == :on_top_of_own_ship
+expect problem_with("bearing 10, range 0.0005, {motion}") == :on_top_of_own_ship
+expect problem_with("bearing 10, range 0.0006, {motion}") is none
