@@ -1,0 +1,64 @@
+// Reads a finished diagram back, so that tests can measure what a viewer would see.
+import html
+import vectors { Vec2, vec2 }
+
+// An element, with the classes of the groups around it and its own, as in "bow-up/own/hull".
+pub data Shape {
+  path: Text,
+  tag: html.Tag,
+  words: Text = "",
+  origin: Vec2<F64>,  // on the page
+  turn: F64,          // in degrees clockwise
+}
+
+pub fn read(diagram: Str) -> List<Shape> {
+  var shapes = List<Shape>()
+  var groups: List<(Text, Vec2<F64>, F64)> = [("", vec2(0.0, 0.0), 0.0)]
+  for token in html.tokens(diagram) {
+    (around, origin, turn) = groups.last() else panic("a group was closed twice")
+    match token {
+      :start(tag) => {
+        path = "{around}/{tag.get("class") else tag.name}".trim_prefix("/")
+        if tag.name == "g" {
+          [x, y, more] = numbers(tag.get("transform") else "") else panic("an unknown transform")
+          groups.push((path, origin + turned(vec2(x, y), turn), turn + more))
+        } else {
+          shapes.push(Shape { path, tag, origin, turn })
+        }
+      }
+      :end(name) => if name == "g" { _ = groups.pop() }
+      :text(words) => shapes[shapes.size - 1].words.add(words.trim_chars("\n"))
+      :comment(_) => {}
+    }
+  }
+
+  shapes
+}
+
+pub fn all(shapes: [Shape], path: Str) -> List<Shape> { shapes.filter(shape => shape.path == path) }
+
+pub fn only(shapes: [Shape], path: Str) -> Shape {
+  [shape] = all(shapes, path) else panic("there isn't exactly one {path}")
+  shape
+}
+
+pub fn numbers(text: Str) -> List<F64> {
+  text.split_in(ascii_set_where(c => not (c is '0'..='9' | '.' | '-')))
+    .filter_map(word => word.to_float())
+}
+
+pub fn Shape.number(self, attribute: Str) -> F64 {
+  (@tag.get(attribute) else "").to_float() else panic("{attribute} isn't a number")
+}
+
+fn turned(v: Vec2<F64>, degrees: F64) -> Vec2<F64> {
+  v.rotate(vec2(degrees.to_radians().cos(), degrees.to_radians().sin()))
+}
+
+// Returns a step's direction on the page, in degrees clockwise from the top.
+pub fn direction(step: Vec2<F64>) -> F64 { step.x.atan2(-step.y).to_degrees() }
+
+pub fn same_angle(a: F64, b: F64) -> Bool {
+  turns = (a - b) / 360.0
+  (turns - turns.round()).abs() * 360.0 < 0.03
+}

@@ -1,0 +1,52 @@
+// Lays out the whole SVG file.
+import markup
+import vectors { vec2 }
+import ./bearing
+import ./frame
+import ./palette
+import ./plot { Plot }
+import ./scale
+import ./scene { Scene }
+import ./svg { Font }
+
+const width = 1440.0
+const margin = 40.0
+const plots_bottom = 820.0
+
+pub fn draw(situation: Scene) -> Text {
+  fitted = scale.fit(situation)
+  north_up = Plot { frame: frame.north_up(situation.own), scale: fitted }
+  bow_up = Plot { frame: frame.bow_up(situation.own), scale: fitted }
+  bow_up_heading = "Own ship's frame: bow up, heading {bearing.show(situation.own.heading)}"
+
+  title_font = Font { color: palette.ink, size: 28, weight: :bold }
+  body: List<Html> = [
+    svg.text("title", vec2(margin, 50.0), situation.title, title_font),
+    svg.text("scale", vec2(margin, 76.0), scale_note(fitted), Font {
+      color: palette.faint_ink,
+      size: 15,
+    }),
+    panel("north-up", 375.0, "North up", north_up.draw(situation)),
+    panel("bow-up", 1065.0, bow_up_heading, bow_up.draw(situation)),
+  ]
+
+  height = plots_bottom
+  file: Html = """
+    <svg xmlns='http://www.w3.org/2000/svg' width='{width}' height='{height}' viewBox='0 0 {width} {height}' font-family='Arial, Helvetica, sans-serif'>
+    <title>{situation.title}</title>
+    <rect width='{width}' height='{height}' fill='{palette.paper}'/>
+    {body}</svg>
+
+    """
+  file.xml()
+}
+
+fn scale_note(fitted: scale.Scale) -> Text {
+  "Range rings are {fitted.ring_miles.text().without_trailing_zeros()} NM apart."
+}
+
+fn panel(class: Str, x: F64, heading: Str, picture: Html) -> Html {
+  font = Font { color: palette.ink, size: 19, weight: :bold }
+  caption = svg.text("caption", vec2(0.0, -352.0), heading, font, :middle)
+  svg.group(class, vec2(x, 470.0), "{caption}{picture}")
+}

@@ -1,0 +1,58 @@
+import ./drawn { Shape, all, direction, only, same_angle }
+import ./scene { Vessel }
+import ./scene_file
+
+const tideway = """
+  own Osprey: east 1, north 1, heading 090, course 120, speed 12
+  target Tern: east 4, north 5, heading 200, course 180, speed 6
+  """
+
+fn shapes_of(text: Str) -> List<Shape> { drawn.read(draw(scene_file.parse(text))) }
+
+// Each panel's class, and the true direction at its top in `tideway`.
+const panels: [(Str, F64); 2] = [("north-up", 0.0), ("bow-up", 90.0)]
+
+test "hulls point along their headings, and targets lie on their bearings" {
+  shapes = shapes_of(tideway)
+  for (panel, up) in panels {
+    (own, target) = (only(shapes, "{panel}/own/hull"), only(shapes, "{panel}/target/hull"))
+    expect same_angle(own.turn, 90.0 - up) and same_angle(target.turn, 200.0 - up)
+    expect same_angle(direction(target.origin - own.origin), 36.87 - up)
+
+    north = only(shapes, "{panel}/north")
+    expect same_angle(direction(vec2(north.number("x"), north.number("y") - 7.0)), -up)
+  }
+}
+
+test "the rings measure the range" {
+  shapes = shapes_of(tideway)
+  expect only(shapes, "scale").words.starts_with("Range rings are 2 NM apart.")
+  for (panel, _) in panels {
+    apart = only(shapes, "{panel}/target/hull").origin - only(shapes, "{panel}/own/hull").origin
+    expect (apart.length() / all(shapes, "{panel}/ring")[0].number("r") - 2.5).abs() < 0.001
+  }
+}
+
+// Leaves out the targets that a scene file can't have.
+fn scene_of(own: Vessel, targets: [Vessel]) -> Scene {
+  apart = targets.filter(target => own.range_to(target) >= scene.least_range)
+  Scene { title: "Generated", own, targets: apart }
+}
+
+fn hulls(shapes: [Shape], panel: Str) -> List<Shape> {
+  all(shapes, "{panel}/own/hull") + all(shapes, "{panel}/target/hull")
+}
+
+test "vessels are inside both plots, and as far apart in each" (own: Vessel, a: Vessel, b: Vessel) {
+  situation = scene_of(own, [a, b])
+  shapes = drawn.read(draw(situation))
+  (left, right) = (hulls(shapes, "north-up"), hulls(shapes, "bow-up"))
+  expect left.size == situation.targets.size + 1 and right.size == left.size
+  for i in 0..left.size {
+    expect (left[i].origin - left[0].origin).length() < scale.plot_radius
+    for j in 0..i {
+      apart = (left[i].origin - left[j].origin).length()
+      expect ((right[i].origin - right[j].origin).length() - apart).abs() < 0.03
+    }
+  }
+}
