@@ -51,6 +51,21 @@ pub fn Shape.number(self, attribute: Str) -> F64 {
   (@tag.get(attribute) else "").to_float() else panic("{attribute} isn't a number")
 }
 
+// Returns the points of the path's numbers, in pairs, as steps from its origin on the page.
+pub fn Shape.points(self) -> List<Vec2<F64>> {
+  numbers(@tag.get("d") else "").chunks(2).map(pair => turned(vec2(pair[0], pair[1]), @turn))
+}
+
+// Whether the path is an arc that runs clockwise between these directions on the page.
+pub fn Shape.spans(self, from: F64, to: F64) -> Bool {
+  [x, y, _, _, _, large, clockwise, end_x, end_y, ..] =
+    numbers(@tag.get("d") else "") else return false
+  clockwise == 1.0
+    and (large == 1.0) == (to - from > 180.0)
+    and same_angle(direction(vec2(x, y)) + @turn, from)
+    and same_angle(direction(vec2(end_x, end_y)) + @turn, to)
+}
+
 fn turned(v: Vec2<F64>, degrees: F64) -> Vec2<F64> {
   v.rotate(vec2(degrees.to_radians().cos(), degrees.to_radians().sin()))
 }

@@ -2,7 +2,9 @@
 import cli
 import io
 import system
+import ./encounter { usual_margins }
 import ./scene_file
+import ./sectors { Margin }
 import ./sheet
 
 // Draws a traffic situation as SVG, north up and in own ship's frame. SCENE, or standard input,
@@ -14,10 +16,13 @@ import ./sheet
 //   target Skua: bearing 157.5, range 2, heading 020, course 030, speed 18
 data Options {
   scene: cli.FileOrDash?,
-  out: cli.FileOrDash?,  // save the diagram here, and don't print it
+  out: cli.FileOrDash?,               // save the diagram here, and don't print it
+  band: Margin = usual_margins.band,  // the doubt on each side of 22.5 degrees abaft the beam
 }
 
-Options is cli.Cli { scene as "SCENE", out as "-o --out FILE" }
+Options is cli.Cli {
+  scene as "SCENE", out as "-o --out FILE", band as "--band DEGREES"
+}
 
 type Failure { exit_code: u8, message: Text }
 
@@ -29,7 +34,7 @@ fn run(options: Options) {
     fail Failure { exit_code: 1, message: mistake.message() }
   }
 
-  diagram = sheet.draw(situation)
+  diagram = sheet.draw(situation, encounter.Margins { ..usual_margins, band: options.band })
   save(diagram, out, source) catch io.Error(e) {
     fail Failure { exit_code: 3, message: "the diagram wasn't written: {e}" }
   }

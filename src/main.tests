@@ -44,6 +44,14 @@ test "a failure says why, and changes no file" with scenarios {
   })
 }
 
+test "--band takes tenths of a degree, up to the beam" with scenarios {
+  with_tool(() => {
+    expect run_command("in --band 5") == run_command("in")
+    expect run_command("in --band 22.5").stdout != run_command("in").stdout
+    expect run_command("in --band {each("22.6", "-1", "1.25", "wide")}").exit_code == 2
+  })
+}
+
 test "whatever fails, the saved diagram is the old one or the new one" with scenarios {
   with_tool(() => check_all_or_nothing("in -o old.svg"))
 }
@@ -53,6 +61,9 @@ test "a damaged scene is drawn or refused" (position: u16, new_byte: u8?) {
   index = Int(position) % input.size
   if new_byte is some(byte) { input[index] = byte } else { input.truncate(index) }
   situation = scene_file.parse(input.utf8_lossy()) catch _ { return }
-  diagram = tasks.isolated(limits: tasks.Limits { cpu: :total(1s) }, () => sheet.draw(situation))
+  diagram = tasks.isolated(
+    limits: tasks.Limits { cpu: :total(1s) },
+    () => sheet.draw(situation, usual_margins),
+  )
   expect not diagram.contains("NaN")
 }

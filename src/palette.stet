@@ -1,7 +1,18 @@
 // The plots are a sea at night, where lights have their own colors, on a white page.
+import ./sectors { Light }
+
 pub const paper = "#ffffff"
 pub const ink = "#16222f"
 pub const faint_ink = "#55636f"
 pub const sea = "#0c1b2e"
 pub const grid = "#7f96b0"
 pub const own_hull = "#ffffff"
+pub const target_hull = "#c9d6e6"
+pub const sight = "#c5d3e3"
+pub const band = "#ffc233"
+
+pub table of_light(light: Light) -> Str {
+  :masthead or :stern => "#f2f5fa"
+  :green              => "#1fd17a"
+  :red                => "#ff4545"
+}

@@ -5,21 +5,55 @@ import ./frame { Frame }
 import ./palette
 import ./scale { Scale, plot_radius }
 import ./scene { Scene, Vessel }
+import ./sectors { Margin }
 import ./svg { Font, Pen, Point }
 import ./symbols
 
-pub data Plot { frame: Frame, scale: Scale }
+pub data Plot { frame: Frame, scale: Scale, band: Margin }
 
+// Own ship's sectors fill the plot, to show which one each target is in. A target's are small.
+const own_fan_radius = plot_radius - 7.0
+const target_fan_radius = 38.0
+
+// Draws in layers, so that no vessel's sectors hide another's hull.
 pub fn Plot.draw(self, situation: Scene) -> Html {
+  own = situation.own
   var picture: Html = "<circle r='{plot_radius}' fill='{palette.sea}'/>\n"
   picture.add(@range_rings())
   picture.add(@compass())
+  picture.add(@aboard("own", own, @own_fan()))
+
+  fan = @target_fan()
+  for target in situation.targets { picture.add(@aboard("target", target, fan)) }
+  for target in situation.targets { picture.add(@line_of_sight(target)) }
   for target in situation.targets {
-    picture.add(@aboard("target", target, symbols.hull(palette.grid)))
+    picture.add(@aboard("target", target, symbols.hull(palette.target_hull)))
   }
 
-  picture.add(@aboard("own", situation.own, symbols.hull(palette.own_hull)))
+  picture.add(@aboard("own", own, symbols.hull(palette.own_hull)))
   picture
+}
+
+fn Plot.own_fan(self) -> Html {
+  Html.join([
+    symbols.lights(own_fan_radius, opacity: 0.13),
+    symbols.doubtful_bands(@band, own_fan_radius, opacity: 0.33),
+    symbols.heading_line(plot_radius),
+  ])
+}
+
+// Her bands stand out past her lights, since they'd be too thin to see otherwise.
+fn Plot.target_fan(self) -> Html {
+  Html.join([
+    symbols.lights(target_fan_radius, opacity: 0.5),
+    symbols.doubtful_bands(@band, target_fan_radius + 14.0, opacity: 0.8),
+    symbols.heading_line(target_fan_radius + 20.0),
+  ])
+}
+
+// This passes through the sector of hers that own ship is in.
+fn Plot.line_of_sight(self, target: Vessel) -> Html {
+  svg.line("sight", svg.origin, @position(target), symbols.sight_pen)
 }
 
 fn Plot.position(self, vessel: Vessel) -> Point {

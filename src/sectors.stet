@@ -6,7 +6,7 @@ import ./bearing { Bearing, Degrees }
 const cutoff = 1125
 
 // How far an arc reaches on each side of its middle. At 22.5 degrees, the band touches the beam.
-pub type Margin = Degrees where 0 <= it <= 22.5
+pub type Margin = Degrees where 0 <= it <= 22.5, "has to be from 0 to 22.5 degrees"
 
 // Runs clockwise from `from` to `to`, and includes both.
 pub data Arc { from: Bearing, to: Bearing }
@@ -14,6 +14,9 @@ pub data Arc { from: Bearing, to: Bearing }
 pub fn Arc.has(self, relative: Bearing) -> Bool {
   if @from <= @to { @from <= relative <= @to } else { relative >= @from or relative <= @to }
 }
+
+// In tenths of a degree.
+pub fn Arc.width(self) -> Bearing { bearing.relative(@to, @from) }
 
 fn arc(from: Int, to: Int) -> Arc {
   Arc { from: bearing.normalize(from), to: bearing.normalize(to) }

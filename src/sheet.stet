@@ -2,6 +2,7 @@
 import markup
 import vectors { vec2 }
 import ./bearing
+import ./encounter { Margins }
 import ./frame
 import ./palette
 import ./plot { Plot }
@@ -13,10 +14,10 @@ const width = 1440.0
 const margin = 40.0
 const plots_bottom = 820.0
 
-pub fn draw(situation: Scene) -> Text {
+pub fn draw(situation: Scene, margins: Margins) -> Text {
   fitted = scale.fit(situation)
-  north_up = Plot { frame: frame.north_up(situation.own), scale: fitted }
-  bow_up = Plot { frame: frame.bow_up(situation.own), scale: fitted }
+  north_up = Plot { frame: frame.north_up(situation.own), scale: fitted, band: margins.band }
+  bow_up = Plot { frame: frame.bow_up(situation.own), scale: fitted, band: margins.band }
   bow_up_heading = "Own ship's frame: bow up, heading {bearing.show(situation.own.heading)}"
 
   title_font = Font { color: palette.ink, size: 28, weight: :bold }

@@ -1,13 +1,15 @@
 import ./drawn { Shape, all, direction, only, same_angle }
+import ./encounter { usual_margins }
 import ./scene { Vessel }
 import ./scene_file
+import ./sectors
 
 const tideway = """
   own Osprey: east 1, north 1, heading 090, course 120, speed 12
   target Tern: east 4, north 5, heading 200, course 180, speed 6
   """
 
-fn shapes_of(text: Str) -> List<Shape> { drawn.read(draw(scene_file.parse(text))) }
+fn shapes_of(text: Str) -> List<Shape> { drawn.read(draw(scene_file.parse(text), usual_margins)) }
 
 // Each panel's class, and the true direction at its top in `tideway`.
 const panels: [(Str, F64); 2] = [("north-up", 0.0), ("bow-up", 90.0)]
@@ -45,7 +47,7 @@ fn hulls(shapes: [Shape], panel: Str) -> List<Shape> {
 
 test "vessels are inside both plots, and as far apart in each" (own: Vessel, a: Vessel, b: Vessel) {
   situation = scene_of(own, [a, b])
-  shapes = drawn.read(draw(situation))
+  shapes = drawn.read(draw(situation, usual_margins))
   (left, right) = (hulls(shapes, "north-up"), hulls(shapes, "bow-up"))
   expect left.size == situation.targets.size + 1 and right.size == left.size
   for i in 0..left.size {
@@ -55,4 +57,30 @@ test "vessels are inside both plots, and as far apart in each" (own: Vessel, a: 
       expect ((right[i].origin - right[j].origin).length() - apart).abs() < 0.03
     }
   }
+}
+
+test "sectors and bands follow the heading" (own: Vessel, other: Vessel, band: sectors.Margin) {
+  target = Vessel { ..other, east: 1.0, north: 0.0 }
+  situation = scene_of(Vessel { ..own, east: 0.0, north: 0.0 }, [target])
+  shapes = drawn.read(draw(situation, Margins { ..usual_margins, band }))
+  for (panel, up) in [("north-up", 0), ("bow-up", own.heading)] {
+    for (role, heading) in [("own", own.heading), ("target", target.heading)] {
+      bow = F64(heading - up) / 10.0
+      expect same_angle(direction(only(shapes, "{panel}/{role}/heading").points()[1]), bow)
+      expect only(shapes, "{panel}/{role}/green").spans(bow, bow + 112.5)
+      expect only(shapes, "{panel}/{role}/stern").spans(bow + 112.5, bow + 247.5)
+      expect only(shapes, "{panel}/{role}/red").spans(bow - 112.5, bow)
+      expect only(shapes, "{panel}/{role}/masthead").spans(bow - 112.5, bow + 112.5)
+
+      [starboard, port] = all(shapes, "{panel}/{role}/band") else panic("there are two bands")
+      expect starboard.spans(bow + 112.5 - F64(band), bow + 112.5 + F64(band))
+      expect port.spans(bow + 247.5 - F64(band), bow + 247.5 + F64(band))
+    }
+  }
+}
+
+test "the sidelights have their own colors" {
+  shapes = shapes_of(tideway)
+  expect only(shapes, "bow-up/own/green").tag.get("fill") == "#1fd17a"
+  expect only(shapes, "bow-up/own/red").tag.get("fill") == "#ff4545"
 }

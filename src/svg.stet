@@ -3,9 +3,12 @@ import markup
 import vectors { Vec2, vec2 }
 import ./bearing { Bearing }
 import ./scene
+import ./sectors { Arc }
 
 // In pixels, with y running down the page.
 pub type Point = Vec2<F64>
+
+pub const origin: Point = vec2(0.0, 0.0)
 
 // Converts a vector whose y runs upward, as a frame's does.
 pub fn point(v: Vec2<F64>) -> Point { vec2(v.x, -v.y) }
@@ -27,6 +30,19 @@ pub fn line(class: Str, from: Point, to: Point, pen: Pen) -> Html {
 pub fn stroke(class: Str, path: Str, pen: Pen) -> Html {
   "<path class='{class}' d='{path}' fill='none' stroke='{pen.color}' stroke-width='{pen.width}' stroke-dasharray='{pen.dashes}'/>\n"
 }
+
+pub fn fill(class: Str, path: Str, color: Str, opacity: F64 = 1.0) -> Html {
+  "<path class='{class}' d='{path}' fill='{color}' fill-opacity='{opacity}'/>\n"
+}
+
+// Returns the path along an arc around the origin.
+pub fn curve(arc: Arc, radius: F64) -> Text {
+  large_flag = if arc.width() > bearing.full_turn / 2 { 1 } else { 0 }
+  "M{pair(polar(arc.from, radius))} A{pair(vec2(radius, radius))} 0 {large_flag} 1 {pair(polar(arc.to, radius))}"
+}
+
+// Returns the outline of the slice between the origin and an arc.
+pub fn wedge(arc: Arc, radius: F64) -> Text { "{curve(arc, radius)} L0,0 Z" }
 
 pub type Anchor = start | middle | end
 pub type Weight = normal | bold

@@ -1,7 +1,56 @@
 // What's drawn on a vessel. Each symbol has her at the origin, with her bow up.
 import markup
 import ./palette
+import ./sectors { Light, Margin }
+import ./svg { Pen }
 
 pub fn hull(color: Str) -> Html {
   "<path class='hull' d='M0,-14 Q6,-7 5.5,1 L4.5,11 H-4.5 L-5.5,1 Q-6,-7 0,-14 Z' fill='{color}' stroke='{palette.sea}' stroke-width='1.5'/>\n"
+}
+
+// The sidelights and the sternlight are slices. The masthead light shines over both sidelights, so
+// it's an arc outside them.
+pub fn lights(radius: F64, opacity: F64) -> Html {
+  var fan: Html = ""
+  for light in Light.all {
+    color = palette.of_light(light)
+    if light is :masthead {
+      fan.add(svg.stroke(light.name, svg.curve(light.sector(), radius + 2.5), Pen {
+        color,
+        width: 1.2,
+      }))
+    } else {
+      fan.add(svg.fill(light.name, svg.wedge(light.sector(), radius), color, opacity))
+      fan.add(svg.stroke("rim", svg.curve(light.sector(), radius - 1.25), Pen {
+        color,
+        width: 2.5,
+      }))
+    }
+  }
+
+  fan
+}
+
+// Shades both bands, and draws the line 22.5 degrees abaft the beam down the middle of each.
+pub fn doubtful_bands(margin: Margin, radius: F64, opacity: F64) -> Html {
+  var shading: Html = ""
+  for band in sectors.doubtful_bands(margin) {
+    shading.add(svg.fill("band", svg.wedge(band, radius), palette.band, opacity))
+  }
+
+  stern = Light.stern.sector()
+  for edge in [stern.from, stern.to] {
+    shading.add(svg.line("cutoff", svg.origin, svg.polar(edge, radius), Pen {
+      color: palette.band,
+    }))
+  }
+
+  shading
+}
+
+pub const heading_pen = Pen { color: palette.own_hull, width: 1.2, dashes: "6 4" }
+pub const sight_pen = Pen { color: palette.sight, width: 1.2, dashes: "1.5 3" }
+
+pub fn heading_line(length: F64) -> Html {
+  svg.line("heading", svg.origin, svg.polar(0, length), heading_pen)
 }
