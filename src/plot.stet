@@ -26,6 +26,7 @@ pub fn Plot.draw(self, situation: Scene) -> Html {
   fan = @target_fan()
   for target in situation.targets { picture.add(@aboard("target", target, fan)) }
   for target in situation.targets { picture.add(@line_of_sight(target)) }
+  for vessel in situation.vessels() { picture.add(@track(vessel)) }
   for target in situation.targets {
     picture.add(@aboard("target", target, symbols.hull(palette.target_hull)))
   }
@@ -54,6 +55,15 @@ fn Plot.target_fan(self) -> Html {
 // This passes through the sector of hers that own ship is in.
 fn Plot.line_of_sight(self, target: Vessel) -> Html {
   svg.line("sight", svg.origin, @position(target), symbols.sight_pen)
+}
+
+// This isn't drawn `aboard`, because her heading has no say in where she goes.
+fn Plot.track(self, vessel: Vessel) -> Html {
+  svg.group("track", @position(vessel), symbols.vector(@motion(vessel)))
+}
+
+fn Plot.motion(self, vessel: Vessel) -> Point {
+  svg.point(@frame.velocity(vessel) * @scale.pixels_per_knot())
 }
 
 fn Plot.position(self, vessel: Vessel) -> Point {

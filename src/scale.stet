@@ -6,17 +6,45 @@ pub const plot_radius = 300.0
 // How far from the middle the farthest target is drawn, which leaves room for her sectors.
 const target_radius = 240.0
 
-pub data Scale { pixels_per_mile: F64, ring_miles: RingMiles }
+// How far from the middle a vector may reach.
+const vector_radius = plot_radius - 14.0
+
+// A vector shows how far a vessel goes in one of these times. Radars offer much the same ones.
+const vector_times: [Int] = [1, 2, 5, 10, 20, 30, 60, 120, 180, 360, 600, 720, 1200, 1800, 3600]
+
+pub data Scale { pixels_per_mile: F64, ring_miles: RingMiles, vector_seconds: Int }
 
 // The smallest interval is a fifth of `scene.least_range`, roughly.
 pub type RingMiles = Decimal(4)
 
 pub fn fit(situation: Scene) -> Scale {
+  own = situation.own
+  vessels = situation.vessels()
+
   // With no targets, any scale would do.
-  farthest = situation.targets.map(target => situation.own.range_to(target)).max() else 1.0
-  pixels_per_mile = target_radius / farthest
-  Scale { pixels_per_mile, ring_miles: ring_interval(plot_radius / pixels_per_mile) }
+  farthest = situation.targets.map(target => own.range_to(target)).max() else 1.0
+
+  // Vectors are as long as they can be without crowding out the vessels.
+  vector_seconds = vector_times.last_where(seconds => {
+    vessels.all(vessel => vessel.speed * hours(seconds) <= 0.6 * farthest)
+  }) else vector_times[0]
+
+  var pixels_per_mile = target_radius / farthest
+  for vessel in vessels {
+    reach = (own.offset_to(vessel) + vessel.velocity() * hours(vector_seconds)).length()
+    if reach * pixels_per_mile > vector_radius { pixels_per_mile = vector_radius / reach }
+  }
+
+  Scale {
+    pixels_per_mile,
+    ring_miles: ring_interval(plot_radius / pixels_per_mile),
+    vector_seconds,
+  }
 }
+
+pub fn Scale.pixels_per_knot(self) -> F64 { @pixels_per_mile * hours(@vector_seconds) }
+
+fn hours(seconds: Int) -> F64 { F64(seconds) / 3600.0 }
 
 // Returns the least of 1, 2 or 5 times a power of ten that gives fewer than six rings.
 fn ring_interval(radius_miles: F64) -> RingMiles {

@@ -21,6 +21,9 @@ pub data Vessel {
 
 pub data Scene { title: Text, own: Vessel, targets: List<Vessel> }
 
+// Own ship comes first.
+pub fn Scene.vessels(self) -> List<Vessel> { [@own] + @targets }
+
 // Returns the unit vector along a bearing, where y is toward 000° and x is toward 090°.
 pub fn toward(direction: Bearing) -> Vec2<F64> {
   space.direction_from_degrees(F64(900 - direction) / 10.0)

@@ -43,7 +43,15 @@ pub fn draw(situation: Scene, margins: Margins) -> Text {
 }
 
 fn scale_note(fitted: scale.Scale) -> Text {
-  "Range rings are {fitted.ring_miles.text().without_trailing_zeros()} NM apart."
+  seconds = fitted.vector_seconds
+  time = if seconds < 60 {
+    seconds.with_noun("second", "seconds")
+  } else {
+    (seconds / 60).with_noun("minute", "minutes")
+  }
+
+  rings = fitted.ring_miles.text().without_trailing_zeros()
+  "Range rings are {rings} NM apart. Vectors show {time} of motion over the ground."
 }
 
 fn panel(class: Str, x: F64, heading: Str, picture: Html) -> Html {

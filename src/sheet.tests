@@ -84,3 +84,34 @@ test "the sidelights have their own colors" {
   expect only(shapes, "bow-up/own/green").tag.get("fill") == "#1fd17a"
   expect only(shapes, "bow-up/own/red").tag.get("fill") == "#ff4545"
 }
+
+test "vectors follow the course, and are as long as the run that the note gives" {
+  shapes = shapes_of(tideway)
+  expect only(shapes, "scale").words.contains("Vectors show 12 minutes of motion")
+  for (panel, up) in panels {
+    mile = all(shapes, "{panel}/ring")[0].number("r") / 2.0
+    [own, target] = all(shapes, "{panel}/track/arrowhead") else panic("there are two vectors")
+    expect own.origin == only(shapes, "{panel}/own/hull").origin
+    expect target.origin == only(shapes, "{panel}/target/hull").origin
+    for (arrow, course, miles) in [(own, 120.0, 2.4), (target, 180.0, 1.2)] {
+      tip = arrow.points()[0]
+      expect same_angle(direction(tip), course - up)
+      expect (tip.length() / mile - miles).abs() < 0.001
+    }
+  }
+}
+
+test "a vessel that's stopped has no vector" {
+  shapes = shapes_of(tideway.replace("speed 6", "speed 0"))
+  expect all(shapes, "north-up/track/arrowhead").size == 1
+}
+
+test "vectors stay inside the plot" (own: Vessel, a: Vessel, b: Vessel) {
+  shapes = drawn.read(draw(scene_of(own, [a, b]), usual_margins))
+  for (panel, _) in panels {
+    middle = only(shapes, "{panel}/own/hull").origin
+    for arrow in all(shapes, "{panel}/track/arrowhead") {
+      expect (arrow.origin + arrow.points()[0] - middle).length() < scale.plot_radius
+    }
+  }
+}

@@ -1,8 +1,9 @@
-// What's drawn on a vessel. Each symbol has her at the origin, with her bow up.
+// What's drawn on a vessel. Each symbol has her at the origin, and all but the vector have her bow
+// up.
 import markup
 import ./palette
 import ./sectors { Light, Margin }
-import ./svg { Pen }
+import ./svg { Pen, Point }
 
 pub fn hull(color: Str) -> Html {
   "<path class='hull' d='M0,-14 Q6,-7 5.5,1 L4.5,11 H-4.5 L-5.5,1 Q-6,-7 0,-14 Z' fill='{color}' stroke='{palette.sea}' stroke-width='1.5'/>\n"
@@ -53,4 +54,19 @@ pub const sight_pen = Pen { color: palette.sight, width: 1.2, dashes: "1.5 3" }
 
 pub fn heading_line(length: F64) -> Html {
   svg.line("heading", svg.origin, svg.polar(0, length), heading_pen)
+}
+
+// A vessel that's stopped has no vector. The dark edge keeps one clear where it crosses a sector.
+pub fn vector(tip: Point) -> Html {
+  along = tip.normalize() else return ""
+  head = min(tip.length(), 12.0)
+  neck = tip - along * head
+  barb = along.perpendicular() * (head * 0.45)
+  arrowhead = "M{svg.pair(tip)} L{svg.pair(neck + barb)} L{svg.pair(neck - barb)} Z"
+  Html.join([
+    svg.line("edge", svg.origin, neck, Pen { color: palette.sea, width: 4.5 }),
+    svg.stroke("edge", arrowhead, Pen { color: palette.sea, width: 2.0 }),
+    svg.line("shaft", svg.origin, neck, Pen { color: palette.track, width: 2.5 }),
+    svg.fill("arrowhead", arrowhead, palette.track),
+  ])
 }
