@@ -47,6 +47,10 @@ pub fn numbers(text: Str) -> List<F64> {
     .filter_map(word => word.to_float())
 }
 
+pub fn words(shapes: [Shape], path: Str) -> List<Text> {
+  all(shapes, path).map(shape => shape.words)
+}
+
 pub fn Shape.number(self, attribute: Str) -> F64 {
   (@tag.get(attribute) else "").to_float() else panic("{attribute} isn't a number")
 }

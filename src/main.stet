@@ -16,12 +16,13 @@ import ./sheet
 //   target Skua: bearing 157.5, range 2, heading 020, course 030, speed 18
 data Options {
   scene: cli.FileOrDash?,
-  out: cli.FileOrDash?,               // save the diagram here, and don't print it
-  band: Margin = usual_margins.band,  // the doubt on each side of 22.5 degrees abaft the beam
+  out: cli.FileOrDash?,                     // save the diagram here, and don't print it
+  band: Margin = usual_margins.band,        // the doubt on each side of 22.5 degrees abaft the beam
+  head_on: Margin = usual_margins.head_on,  // how far off each bow is still nearly ahead
 }
 
 Options is cli.Cli {
-  scene as "SCENE", out as "-o --out FILE", band as "--band DEGREES"
+  scene as "SCENE", out as "-o --out FILE", band as "--band DEGREES", head_on as "--head-on DEGREES"
 }
 
 type Failure { exit_code: u8, message: Text }
@@ -34,7 +35,8 @@ fn run(options: Options) {
     fail Failure { exit_code: 1, message: mistake.message() }
   }
 
-  diagram = sheet.draw(situation, encounter.Margins { ..usual_margins, band: options.band })
+  diagram =
+    sheet.draw(situation, encounter.Margins { band: options.band, head_on: options.head_on })
   save(diagram, out, source) catch io.Error(e) {
     fail Failure { exit_code: 3, message: "the diagram wasn't written: {e}" }
   }

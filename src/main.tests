@@ -1,6 +1,7 @@
 // These tests run the real main on a simulated machine.
 import tasks
 import server/scenarios { CommandResult, check_all_or_nothing, read_file, run_command, write_file }
+import ./drawn
 
 const tideway = """
   # Skua is on the line 22.5° abaft own ship's starboard beam.
@@ -50,6 +51,26 @@ test "--band takes tenths of a degree, up to the beam" with scenarios {
     expect run_command("in --band 22.5").stdout != run_command("in").stdout
     expect run_command("in --band {each("22.6", "-1", "1.25", "wide")}").exit_code == 2
   })
+}
+
+test "the margins change the labels" with scenarios {
+  with_tool(() => {
+    write_file(
+      "near",
+      """
+        own A: east 0, north 0, heading 0, course 0, speed 9
+        target B: bearing 008, range 1, heading 188, course 188, speed 9
+        target C: bearing 105, range 1, heading 0, course 350, speed 9
+        """,
+    )
+    expect labels("near") == ["crossing", "crossing", "own ship"]
+    expect labels("near --head-on 8") == ["head-on", "crossing", "own ship"]
+    expect labels("near --band 7.5") == ["crossing", "doubtful", "own ship"]
+  })
+}
+
+fn labels(arguments: Str) -> List<Text> {
+  drawn.words(drawn.read(run_command(arguments).stdout), "bow-up/tag/label")
 }
 
 test "whatever fails, the saved diagram is the old one or the new one" with scenarios {

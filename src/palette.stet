@@ -1,4 +1,5 @@
 // The plots are a sea at night, where lights have their own colors, on a white page.
+import ./encounter { Label }
 import ./sectors { Light }
 
 pub const paper = "#ffffff"
@@ -16,4 +17,11 @@ pub table of_light(light: Light) -> Str {
   :masthead or :stern => "#f2f5fa"
   :green              => "#1fd17a"
   :red                => "#ff4545"
+}
+
+pub table of_label(label: Label) -> Str {
+  :overtaking => "#cdb8ff"
+  :crossing   => "#9fe3e0"
+  :head_on    => "#ffb0c4"
+  :doubtful   => band
 }

@@ -1,22 +1,28 @@
 // Draws a scene in one frame, around own ship at the origin.
 import markup
 import vectors { vec2 }
+import ./bearing
+import ./clutter { Clutter }
 import ./frame { Frame }
 import ./palette
 import ./scale { Scale, plot_radius }
 import ./scene { Scene, Vessel }
 import ./sectors { Margin }
+import ./sighting { Sighting }
 import ./svg { Font, Pen, Point }
 import ./symbols
+import ./tag
 
 pub data Plot { frame: Frame, scale: Scale, band: Margin }
 
 // Own ship's sectors fill the plot, to show which one each target is in. A target's are small.
 const own_fan_radius = plot_radius - 7.0
 const target_fan_radius = 38.0
+const target_band_radius = 52.0
+const hull_radius = 15.0
 
 // Draws in layers, so that no vessel's sectors hide another's hull.
-pub fn Plot.draw(self, situation: Scene) -> Html {
+pub fn Plot.draw(self, situation: Scene, sightings: [Sighting]) -> Html {
   own = situation.own
   var picture: Html = "<circle r='{plot_radius}' fill='{palette.sea}'/>\n"
   picture.add(@range_rings())
@@ -32,6 +38,7 @@ pub fn Plot.draw(self, situation: Scene) -> Html {
   }
 
   picture.add(@aboard("own", own, symbols.hull(palette.own_hull)))
+  picture.add(@tags(situation, sightings))
   picture
 }
 
@@ -47,7 +54,7 @@ fn Plot.own_fan(self) -> Html {
 fn Plot.target_fan(self) -> Html {
   Html.join([
     symbols.lights(target_fan_radius, opacity: 0.5),
-    symbols.doubtful_bands(@band, target_fan_radius + 14.0, opacity: 0.8),
+    symbols.doubtful_bands(@band, target_band_radius, opacity: 0.8),
     symbols.heading_line(target_fan_radius + 20.0),
   ])
 }
@@ -64,6 +71,53 @@ fn Plot.track(self, vessel: Vessel) -> Html {
 
 fn Plot.motion(self, vessel: Vessel) -> Point {
   svg.point(@frame.velocity(vessel) * @scale.pixels_per_knot())
+}
+
+// A tag's leader stops at the edge of a target's sectors, so that it isn't taken for one of her
+// lines.
+fn Plot.tags(self, situation: Scene, sightings: [Sighting]) -> Html {
+  var wanted = List<(Point, F64, tag.Tag)>()
+  for index, target in situation.targets {
+    card = tag.for_target(index + 1, target.name, sightings[index])
+    wanted.push((@position(target), target_fan_radius, card))
+  }
+
+  wanted.push((svg.origin, hull_radius, tag.for_own_ship(situation.own.name)))
+
+  var room = @clutter(situation), leaders: Html = "", cards: Html = ""
+  for (anchor, radius, card) in wanted {
+    middle = room.place(anchor, card.size()).middle
+    start = anchor.mix(middle, radius / (middle - anchor).length())
+    leaders.add(svg.line("leader", start, middle, Pen { color: card.color, width: 1.2 }))
+    cards.add(svg.group("tag", middle, card.draw()))
+  }
+
+  "{leaders}{cards}"
+}
+
+// Returns a map of what the tags should keep off.
+fn Plot.clutter(self, situation: Scene) -> Clutter {
+  var room = Clutter()
+  stern = sectors.Light.stern.sector()
+  for relative in [0, stern.from, stern.to] {
+    direction = bearing.normalize(@frame.direction(situation.own.heading) + relative)
+    room.add_line(svg.origin, svg.polar(direction, plot_radius), :guide)
+  }
+
+  for target in situation.targets {
+    at = @position(target)
+    room.add_line(svg.origin, at, :guide)
+    room.add_disc(at, target_band_radius + 3.0, :fringe)
+    room.add_disc(at, target_fan_radius + 5.0, :guide)
+  }
+
+  for vessel in situation.vessels() {
+    at = @position(vessel)
+    room.add_disc(at, hull_radius, :hull)
+    room.add_line(at, at + @motion(vessel), :vector)
+  }
+
+  room
 }
 
 fn Plot.position(self, vessel: Vessel) -> Point {

@@ -8,6 +8,7 @@ import ./palette
 import ./plot { Plot }
 import ./scale
 import ./scene { Scene }
+import ./sighting
 import ./svg { Font }
 
 const width = 1440.0
@@ -15,6 +16,7 @@ const margin = 40.0
 const plots_bottom = 820.0
 
 pub fn draw(situation: Scene, margins: Margins) -> Text {
+  sightings = sighting.sight_all(situation, margins)
   fitted = scale.fit(situation)
   north_up = Plot { frame: frame.north_up(situation.own), scale: fitted, band: margins.band }
   bow_up = Plot { frame: frame.bow_up(situation.own), scale: fitted, band: margins.band }
@@ -27,8 +29,8 @@ pub fn draw(situation: Scene, margins: Margins) -> Text {
       color: palette.faint_ink,
       size: 15,
     }),
-    panel("north-up", 375.0, "North up", north_up.draw(situation)),
-    panel("bow-up", 1065.0, bow_up_heading, bow_up.draw(situation)),
+    panel("north-up", 375.0, "North up", north_up.draw(situation, sightings)),
+    panel("bow-up", 1065.0, bow_up_heading, bow_up.draw(situation, sightings)),
   ]
 
   height = plots_bottom

@@ -115,3 +115,72 @@ test "vectors stay inside the plot" (own: Vessel, a: Vessel, b: Vessel) {
     }
   }
 }
+
+const five_meetings: [u8] = embed "../examples/tideway.txt"
+
+test "each target has one tag in each plot, and no tag hides another or a hull" {
+  shapes = shapes_of(five_meetings.utf8_lossy())
+  for (panel, _) in panels {
+    expect drawn.words(shapes, "{panel}/tag/name")
+      == ["1. Tern", "2. Gannet", "3. Skua", "4. Petrel", "5. Puffin", "Osprey"]
+    expect drawn.words(shapes, "{panel}/tag/label")
+      == ["head-on", "crossing", "doubtful", "overtaking", "doubtful", "own ship"]
+
+    cards = all(shapes, "{panel}/tag/card")
+    for index, card in cards {
+      for hull in hulls(shapes, panel) { expect are_apart(card, hull.origin, vec2(28.0, 28.0)) }
+      for other in cards[..index] { expect are_apart(card, other.origin, size_of(other)) }
+    }
+  }
+}
+
+fn size_of(card: Shape) -> svg.Point { vec2(card.number("width"), card.number("height")) }
+
+fn are_apart(card: Shape, middle: svg.Point, size: svg.Point) -> Bool {
+  gap = (card.origin - middle).abs() - (size_of(card) + size) * 0.5
+  gap.x > 0.0 or gap.y > 0.0
+}
+
+// The label by plane geometry, which shares nothing with the program. The angles are in degrees off
+// the bow, to either side.
+fn model_label(off_own_bow: F64, off_her_bow: F64) -> Str {
+  angles = [off_own_bow, off_her_bow]
+  if angles.any(angle => 107.45 < angle < 117.55) { return "doubtful" }
+  if angles.any(angle => angle > 112.5) { return "overtaking" }
+  if angles.all(angle => angle < 6.05) { "head-on" } else { "crossing" }
+}
+
+fn off_the_bow(heading: Int, east: F64, north: F64) -> F64 {
+  bow = (F64(heading) / 10.0).to_radians()
+  (east * bow.cos() - north * bow.sin()).atan2(east * bow.sin() + north * bow.cos())
+    .abs()
+    .to_degrees()
+}
+
+test "the labels match a model, all around the compass" (own: Vessel, headings: (u16, u16)) {
+  var targets = List<Vessel>()
+  for (east, north) in [(3.0, 4.0), (2.0, -1.0), (0.0, -2.0), (-1.5, -0.1), (-0.2, 7.0)] {
+    for heading in [Int(headings.0) % 3600, (own.heading + 1750 + headings.1 % 100) % 3600] {
+      targets.push(Vessel { ..own, east, north, heading })
+    }
+  }
+
+  situation = scene_of(Vessel { ..own, east: 0.0, north: 0.0 }, targets)
+  shapes = drawn.read(draw(situation, usual_margins))
+  expected = targets.map(
+    target => Text(
+      model_label(
+        off_the_bow(own.heading, target.east, target.north),
+        off_the_bow(target.heading, -target.east, -target.north),
+      )
+    )
+  )
+  for (panel, _) in panels {
+    expect drawn.words(shapes, "{panel}/tag/label") == expected + ["own ship"]
+  }
+}
+
+test "a name can't add markup, or run out of the plot" {
+  shapes = shapes_of(tideway.replace("Osprey", "<g>&'\u{1}").replace("Tern", "W".repeat(500)))
+  expect drawn.words(shapes, "bow-up/tag/name") == ["1. WWWWWWW…", "<g>&'\u{fffd}"]
+}

@@ -35,6 +35,10 @@ pub fn fill(class: Str, path: Str, color: Str, opacity: F64 = 1.0) -> Html {
   "<path class='{class}' d='{path}' fill='{color}' fill-opacity='{opacity}'/>\n"
 }
 
+pub fn card(corner: Point, size: Point, color: Str) -> Html {
+  "<rect class='card' x='{number(corner.x)}' y='{number(corner.y)}' width='{number(size.x)}' height='{number(size.y)}' rx='5' fill='{color}'/>\n"
+}
+
 // Returns the path along an arc around the origin.
 pub fn curve(arc: Arc, radius: F64) -> Text {
   large_flag = if arc.width() > bearing.full_turn / 2 { 1 } else { 0 }
