@@ -7,12 +7,12 @@
 - **Whose band?** Both. A target is doubtful if she's in own ship's band, and also if own ship is in
   hers, since then it's own ship that can't be sure whether she's overtaking.
 - **Is a target in the band "doubtful" or "overtaking"?** Doubtful, even in the half of the band
-  that's abaft the line. The picture adds who has to assume that she's overtaking.
+  that's abaft the line. The table under the plots says who has to assume overtaking.
 - **How nearly ahead is head-on?** Each vessel has the other within 6° of her bow, edges included.
   `--head-on` changes it.
 - **What about a target that isn't coming closer?** The spec has four labels, and gives every target
   one. So labels go by positions and headings alone, and a vessel that's dropping astern is still
-  labelled overtaking. The picture says beside the label that the range is opening.
+  labelled overtaking. The table under the plots says that the range is opening.
 - **Is motion in own ship's frame relative to her?** No. It's still each vessel's ground track,
   turned with the rest of the scene.
 

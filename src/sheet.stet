@@ -4,8 +4,10 @@ import vectors { vec2 }
 import ./bearing
 import ./encounter { Margins }
 import ./frame
+import ./lettering
 import ./palette
 import ./plot { Plot }
+import ./roster
 import ./scale
 import ./scene { Scene }
 import ./sighting
@@ -13,7 +15,8 @@ import ./svg { Font }
 
 const width = 1440.0
 const margin = 40.0
-const plots_bottom = 820.0
+const inner_width = width - 2.0 * margin
+const roster_top = 820.0
 
 pub fn draw(situation: Scene, margins: Margins) -> Text {
   sightings = sighting.sight_all(situation, margins)
@@ -22,18 +25,25 @@ pub fn draw(situation: Scene, margins: Margins) -> Text {
   bow_up = Plot { frame: frame.bow_up(situation.own), scale: fitted, band: margins.band }
   bow_up_heading = "Own ship's frame: bow up, heading {bearing.show(situation.own.heading)}"
 
+  listing = roster.draw(situation, sightings, margins, inner_width)
   title_font = Font { color: palette.ink, size: 28, weight: :bold }
   body: List<Html> = [
-    svg.text("title", vec2(margin, 50.0), situation.title, title_font),
+    svg.text(
+      "title",
+      vec2(margin, 50.0),
+      lettering.fit(situation.title, title_font, inner_width),
+      title_font,
+    ),
     svg.text("scale", vec2(margin, 76.0), scale_note(fitted), Font {
       color: palette.faint_ink,
       size: 15,
     }),
     panel("north-up", 375.0, "North up", north_up.draw(situation, sightings)),
     panel("bow-up", 1065.0, bow_up_heading, bow_up.draw(situation, sightings)),
+    svg.group("roster", vec2(margin, roster_top), listing),
   ]
 
-  height = plots_bottom
+  height = roster_top + roster.height(situation) + margin
   file: Html = """
     <svg xmlns='http://www.w3.org/2000/svg' width='{width}' height='{height}' viewBox='0 0 {width} {height}' font-family='Arial, Helvetica, sans-serif'>
     <title>{situation.title}</title>

@@ -175,6 +175,7 @@ test "the labels match a model, all around the compass" (own: Vessel, headings: 
       )
     )
   )
+  expect drawn.words(shapes, "roster/row/label") == expected
   for (panel, _) in panels {
     expect drawn.words(shapes, "{panel}/tag/label") == expected + ["own ship"]
   }
@@ -183,4 +184,18 @@ test "the labels match a model, all around the compass" (own: Vessel, headings: 
 test "a name can't add markup, or run out of the plot" {
   shapes = shapes_of(tideway.replace("Osprey", "<g>&'\u{1}").replace("Tern", "W".repeat(500)))
   expect drawn.words(shapes, "bow-up/tag/name") == ["1. WWWWWWW…", "<g>&'\u{fffd}"]
+}
+
+test "the table gives each vessel's figures" {
+  shapes = shapes_of(tideway)
+  expect drawn.words(shapes, "roster/row/vessel") == ["Osprey (own ship)", "1. Tern"]
+  expect drawn.words(shapes, "roster/row/heading") == ["090.0°", "200.0°"]
+  expect drawn.words(shapes, "roster/row/course") == ["120.0°", "180.0°"]
+  expect drawn.words(shapes, "roster/row/speed") == ["12.0 kn", "6.0 kn"]
+  expect only(shapes, "roster/row/range").words == "5.00 NM"
+  expect only(shapes, "roster/row/trend").words == "closing"
+  expect only(shapes, "roster/row/relative").words == "306.9°"
+  expect only(shapes, "roster/row/aspect").words == "016.9°"
+  expect only(shapes, "roster/row/label").words == "crossing"
+  expect only(shapes, "roster/row/why").words == "She's on own ship's port side, and shows green."
 }
