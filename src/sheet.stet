@@ -4,6 +4,7 @@ import vectors { vec2 }
 import ./bearing
 import ./encounter { Margins }
 import ./frame
+import ./key
 import ./lettering
 import ./palette
 import ./plot { Plot }
@@ -16,7 +17,8 @@ import ./svg { Font }
 const width = 1440.0
 const margin = 40.0
 const inner_width = width - 2.0 * margin
-const roster_top = 820.0
+const key_top = 820.0
+const roster_top = 890.0
 
 pub fn draw(situation: Scene, margins: Margins) -> Text {
   sightings = sighting.sight_all(situation, margins)
@@ -40,6 +42,7 @@ pub fn draw(situation: Scene, margins: Margins) -> Text {
     }),
     panel("north-up", 375.0, "North up", north_up.draw(situation, sightings)),
     panel("bow-up", 1065.0, bow_up_heading, bow_up.draw(situation, sightings)),
+    svg.group("key", vec2(margin, key_top), key.draw(margins, inner_width)),
     svg.group("roster", vec2(margin, roster_top), listing),
   ]
 

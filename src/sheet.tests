@@ -199,3 +199,9 @@ test "the table gives each vessel's figures" {
   expect only(shapes, "roster/row/label").words == "crossing"
   expect only(shapes, "roster/row/why").words == "She's on own ship's port side, and shows green."
 }
+
+test "the key gives the margins that were used" {
+  shapes = drawn.read(draw(scene_file.parse(tideway), Margins { band: 2.5, head_on: 3 }))
+  details = drawn.words(shapes, "key/entry/detail")
+  expect details.has("22.5° ± 2.5° abaft the beam") and details.has("head-on: both within 3.0°")
+}

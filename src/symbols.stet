@@ -9,23 +9,20 @@ pub fn hull(color: Str) -> Html {
   "<path class='hull' d='M0,-14 Q6,-7 5.5,1 L4.5,11 H-4.5 L-5.5,1 Q-6,-7 0,-14 Z' fill='{color}' stroke='{palette.sea}' stroke-width='1.5'/>\n"
 }
 
+pub const masthead_pen = Pen { color: palette.of_light(:masthead), width: 1.2 }
+
 // The sidelights and the sternlight are slices. The masthead light shines over both sidelights, so
 // it's an arc outside them.
 pub fn lights(radius: F64, opacity: F64) -> Html {
   var fan: Html = ""
   for light in Light.all {
-    color = palette.of_light(light)
     if light is :masthead {
-      fan.add(svg.stroke(light.name, svg.curve(light.sector(), radius + 2.5), Pen {
-        color,
-        width: 1.2,
-      }))
+      fan.add(svg.stroke(light.name, svg.curve(light.sector(), radius + 2.5), masthead_pen))
     } else {
+      color = palette.of_light(light)
+      rim = svg.curve(light.sector(), radius - 1.25)
       fan.add(svg.fill(light.name, svg.wedge(light.sector(), radius), color, opacity))
-      fan.add(svg.stroke("rim", svg.curve(light.sector(), radius - 1.25), Pen {
-        color,
-        width: 2.5,
-      }))
+      fan.add(svg.stroke("rim", rim, Pen { color, width: 2.5 }))
     }
   }
 

@@ -1,0 +1,68 @@
+// The strip that says what the colors and lines mean.
+import markup
+import vectors { vec2 }
+import ./encounter { Margins }
+import ./palette
+import ./sectors { Light }
+import ./svg { Font }
+import ./symbols
+
+data Entry { sample: Html, name: Text, detail: Text }
+
+// Draws it below the origin, and to the right.
+pub fn draw(margins: Margins, width: F64) -> Html {
+  all = entries(margins)
+  var strip = svg.card(svg.origin, vec2(width, 56.0), palette.sea)
+  for index, entry in all {
+    content = Html.join([
+      entry.sample,
+      svg.text("name", vec2(26.0, -3.0), entry.name, Font {
+        color: palette.paper,
+        size: 14,
+        weight: :bold,
+      }),
+      svg.text("detail", vec2(26.0, 14.0), entry.detail, Font { color: palette.sight, size: 12 }),
+    ])
+
+    strip.add(svg.group("entry", vec2(32.0 + F64(index) * width / F64(all.size), 28.0), content))
+  }
+
+  strip
+}
+
+fn entries(margins: Margins) -> List<Entry> {
+  (tail, tip) = (vec2(-16.0, 10.0), vec2(16.0, -10.0))
+  masthead = svg.curve(Light.masthead.sector(), 17.0)
+  [
+    Entry {
+      sample: symbols.lights(15.0, opacity: 0.5),
+      name: "Light sectors",
+      detail: "placed by heading",
+    },
+    Entry {
+      sample: svg.stroke("masthead", masthead, symbols.masthead_pen),
+      name: "Masthead light",
+      detail: "over both sidelights",
+    },
+    Entry {
+      sample: symbols.doubtful_bands(margins.band, 19.0, opacity: 0.8),
+      name: "Doubtful band",
+      detail: "22.5° ± {margins.band}° abaft the beam",
+    },
+    Entry {
+      sample: svg.line("heading", tail, tip, symbols.heading_pen),
+      name: "Heading",
+      detail: "head-on: both within {margins.head_on}°",
+    },
+    Entry {
+      sample: svg.group("track", tail, symbols.vector(tip - tail)),
+      name: "Ground track",
+      detail: "course and speed over ground",
+    },
+    Entry {
+      sample: svg.line("sight", tail, tip, symbols.sight_pen),
+      name: "Line of sight",
+      detail: "aspect: its angle off her bow",
+    },
+  ]
+}
