@@ -63,9 +63,9 @@ test "the margins change the labels" with scenarios {
         target C: bearing 105, range 1, heading 0, course 350, speed 9
         """,
     )
-    expect labels("near") == ["crossing", "crossing", "own ship"]
-    expect labels("near --head-on 8") == ["head-on", "crossing", "own ship"]
-    expect labels("near --band 7.5") == ["crossing", "doubtful", "own ship"]
+    expect labels("near") == ["own ship", "crossing", "crossing"]
+    expect labels("near --head-on 8") == ["own ship", "head-on", "crossing"]
+    expect labels("near --band 7.5") == ["own ship", "crossing", "doubtful"]
   })
 }
 

@@ -9,7 +9,6 @@ pub const rule = "#d5dce3"
 pub const sea = "#0c1b2e"
 pub const grid = "#7f96b0"
 pub const own_hull = "#ffffff"
-pub const target_hull = "#c9d6e6"
 pub const sight = "#c5d3e3"
 pub const track = "#4cc9ff"
 pub const band = "#ffc233"

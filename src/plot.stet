@@ -33,8 +33,9 @@ pub fn Plot.draw(self, situation: Scene, sightings: [Sighting]) -> Html {
   for target in situation.targets { picture.add(@aboard("target", target, fan)) }
   for target in situation.targets { picture.add(@line_of_sight(target)) }
   for vessel in situation.vessels() { picture.add(@track(vessel)) }
-  for target in situation.targets {
-    picture.add(@aboard("target", target, symbols.hull(palette.target_hull)))
+  for index, target in situation.targets {
+    color = palette.of_label(sightings[index].label)
+    picture.add(@aboard("target", target, symbols.hull(color)))
   }
 
   picture.add(@aboard("own", own, symbols.hull(palette.own_hull)))
@@ -76,13 +77,14 @@ fn Plot.motion(self, vessel: Vessel) -> Point {
 // A tag's leader stops at the edge of a target's sectors, so that it isn't taken for one of her
 // lines.
 fn Plot.tags(self, situation: Scene, sightings: [Sighting]) -> Html {
-  var wanted = List<(Point, F64, tag.Tag)>()
+  // Own ship chooses first, since the middle of the plot is the most crowded.
+  var wanted: List<(Point, F64, tag.Tag)> = [
+    (svg.origin, hull_radius, tag.for_own_ship(situation.own.name)),
+  ]
   for index, target in situation.targets {
     card = tag.for_target(index + 1, target.name, sightings[index])
     wanted.push((@position(target), target_fan_radius, card))
   }
-
-  wanted.push((svg.origin, hull_radius, tag.for_own_ship(situation.own.name)))
 
   var room = @clutter(situation), leaders: Html = "", cards: Html = ""
   for (anchor, radius, card) in wanted {

@@ -31,8 +31,8 @@ pub fn height(situation: Scene) -> F64 { F64(situation.targets.size + 2) * row_h
 
 // Draws it below the origin, and to the right.
 pub fn draw(situation: Scene, sightings: [Sighting], margins: Margins, width: F64) -> Html {
-  own = situation.own
-  var rows: List<Html> = [titles(), motion("{own.name} (own ship)", own)]
+  own_row: Html = "{motion(situation.own.name, situation.own)}{cell(:label, "own ship")}"
+  var rows: List<Html> = [titles(), own_row]
   for index, target in situation.targets {
     rows.push("{motion("{index + 1}. {target.name}", target)}{findings(sightings[index], margins)}")
   }

@@ -122,12 +122,13 @@ test "each target has one tag in each plot, and no tag hides another or a hull" 
   shapes = shapes_of(five_meetings.utf8_lossy())
   for (panel, _) in panels {
     expect drawn.words(shapes, "{panel}/tag/name")
-      == ["1. Tern", "2. Gannet", "3. Skua", "4. Petrel", "5. Puffin", "Osprey"]
+      == ["Osprey", "1. Tern", "2. Gannet", "3. Skua", "4. Petrel", "5. Puffin"]
     expect drawn.words(shapes, "{panel}/tag/label")
-      == ["head-on", "crossing", "doubtful", "overtaking", "doubtful", "own ship"]
+      == ["own ship", "head-on", "crossing", "doubtful", "overtaking", "doubtful"]
 
     cards = all(shapes, "{panel}/tag/card")
     for index, card in cards {
+      expect card.tag.get("fill") == hulls(shapes, panel)[index].tag.get("fill")
       for hull in hulls(shapes, panel) { expect are_apart(card, hull.origin, vec2(28.0, 28.0)) }
       for other in cards[..index] { expect are_apart(card, other.origin, size_of(other)) }
     }
@@ -175,20 +176,21 @@ test "the labels match a model, all around the compass" (own: Vessel, headings: 
       )
     )
   )
-  expect drawn.words(shapes, "roster/row/label") == expected
+  with_own_ship = [Text("own ship")] + expected
+  expect drawn.words(shapes, "roster/row/label") == with_own_ship
   for (panel, _) in panels {
-    expect drawn.words(shapes, "{panel}/tag/label") == expected + ["own ship"]
+    expect drawn.words(shapes, "{panel}/tag/label") == with_own_ship
   }
 }
 
 test "a name can't add markup, or run out of the plot" {
   shapes = shapes_of(tideway.replace("Osprey", "<g>&'\u{1}").replace("Tern", "W".repeat(500)))
-  expect drawn.words(shapes, "bow-up/tag/name") == ["1. WWWWWWW…", "<g>&'\u{fffd}"]
+  expect drawn.words(shapes, "bow-up/tag/name") == ["<g>&'\u{fffd}", "1. WWWWWWW…"]
 }
 
 test "the table gives each vessel's figures" {
   shapes = shapes_of(tideway)
-  expect drawn.words(shapes, "roster/row/vessel") == ["Osprey (own ship)", "1. Tern"]
+  expect drawn.words(shapes, "roster/row/vessel") == ["Osprey", "1. Tern"]
   expect drawn.words(shapes, "roster/row/heading") == ["090.0°", "200.0°"]
   expect drawn.words(shapes, "roster/row/course") == ["120.0°", "180.0°"]
   expect drawn.words(shapes, "roster/row/speed") == ["12.0 kn", "6.0 kn"]
@@ -196,7 +198,7 @@ test "the table gives each vessel's figures" {
   expect only(shapes, "roster/row/trend").words == "closing"
   expect only(shapes, "roster/row/relative").words == "306.9°"
   expect only(shapes, "roster/row/aspect").words == "016.9°"
-  expect only(shapes, "roster/row/label").words == "crossing"
+  expect drawn.words(shapes, "roster/row/label") == ["own ship", "crossing"]
   expect only(shapes, "roster/row/why").words == "She's on own ship's port side, and shows green."
 }
 
