@@ -25,3 +25,18 @@
 5. Sectors follow the heading and never the track. Motion follows the track and never the heading.
 6. Turning a scene into own ship's frame leaves every distance between vessels unchanged.
 7. A mistake in a scene is reported, and never drawn as if it were something else.
+
+## Other rules
+- A true bearing is rounded to the nearest tenth of a degree before anything is judged by it. A
+  vessel is drawn at her exact position.
+- A target within a metre of own ship is refused, since she has no useful bearing. Targets may be on
+  top of each other.
+- Positions and ranges go up to 10,800 nautical miles, and speeds up to 1,000 knots. The sea is flat.
+- Both plots are centered on own ship, and have one scale, which fits every vessel and vector. Hulls
+  and targets' sectors aren't to scale.
+- Vectors show the longest of a few round times, from a second to an hour, that keeps each within 60%
+  of the farthest target's range. If none does, they show a second. A stopped vessel has no vector.
+- A range that changes by less than 0.05 knots is steady.
+- Targets are numbered in the order they're listed. A name or a title that doesn't fit is cut short.
+- Tags overlap only when the plot is crowded. The table always lists every target.
+- `--out` replaces its file whole or not at all, and refuses to replace the file named as the scene.
