@@ -12,6 +12,7 @@ pub type Problem =
   | second_own_ship
   | target_before_own_ship
   | no_name
+  | field_in_name
   | unknown_field(Text)
   | repeated(Field)
   | missing(Field)
@@ -43,6 +44,7 @@ fn Problem.message(self) -> Text {
     :second_own_ship => "the scene already has an own ship"
     :target_before_own_ship => "own ship has to come before the targets"
     :no_name => "a vessel needs a name, and a colon after it"
+    :field_in_name => "the name has a field in it. Give each vessel or comment its own line"
     :unknown_field(word) =>
       "\"{word}\" isn't one of {Field.all.map(field => field.name).join(", ")}"
     :repeated(field) => "{field.name} is given twice"
@@ -106,6 +108,7 @@ fn cut_word(text: Str) -> (Str, Str) {
 fn parse_vessel(text: Str, own: Vessel?) -> Vessel {
   (name, some(list)) = text.cut_last(':') else fail Problem.no_name
   if name.is_blank() { fail Problem.no_name }
+  if has_field(name) { fail Problem.field_in_name }
   fields = parse_fields(list)
   (east, north) = fields.position(own)
   Vessel {
@@ -116,6 +119,15 @@ fn parse_vessel(text: Str, own: Vessel?) -> Vessel {
     course: fields.angle(:course),
     speed: Knots.of(fields.number(:speed)) else fail Problem.bad_value(:speed),
   }
+}
+
+// A name may have colons, so if two lines have run together, the first vessel ends up in the name
+// of the second. Her fields give that away.
+fn has_field(name: Str) -> Bool {
+  name.split_in(ascii_set(":,")).list()[1..].any(part => {
+    (word, rest) = cut_word(part.trim())
+    Field.from_name(word) is not none and cut_word(rest).0.to_float() is not none
+  })
 }
 
 type Fields { values: Map<Field, Text> }

@@ -62,3 +62,14 @@ expect problem_with("bearing 90, range 10800, {motion}") == :off_the_chart
 expect problem_with("east 1, north -2, {motion}") == :on_top_of_own_ship
 expect problem_with("bearing 10, range 0.0005, {motion}") == :on_top_of_own_ship
 expect problem_with("bearing 10, range 0.0006, {motion}") is none
+
+test "a second vessel or a comment on a line isn't taken for part of a name" {
+  first = each("A: east 5, north 5, {motion}", "A east 5, north 5, {motion}", "A: range 5")
+  line = "target {first} {each("target B", "# was")}: east 3, north 3, {motion}"
+  expect parse("{own_line}{line}") fails Mistake.at(2, :field_in_name)
+}
+
+test "a name may have punctuation, numbers and the words for fields" {
+  name = each("Pilot: No. 1", "Ferry, heading north", "range 2", "Tug, tow 2", "A: North 1")
+  expect parse("own {name}: east 0, north 0, {motion}").own.name == name
+}
