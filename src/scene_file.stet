@@ -65,8 +65,10 @@ pub fn Mistake.message(self) -> Text {
 }
 
 pub fn parse(text: Str) -> Scene {
+  // An editor shows a lone CR as a line break, so a comment or a title mustn't run on past one.
+  unified = text.trim_prefix("\u{feff}").replace("\r\n", "\n").replace("\r", "\n")
   var draft = Draft {}
-  for index, line in text.trim_prefix("\u{feff}").lines() {
+  for index, line in unified.lines() {
     draft.add_line(line.trim()) catch problem { fail Mistake.at(index + 1, problem) }
   }
 

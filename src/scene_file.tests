@@ -22,6 +22,13 @@ test "a scene is read, with either kind of position" {
 
 expect parse("\u{feff}{own_line.replace("\n", "\r\n")}") == parse(own_line)
 
+test "a line ends with LF, CR LF or CR" {
+  end = each("\n", "\r\n", "\r")
+  start = "{own_line}{each("# A comment", "title A title")}{end}"
+  expect parse("{start}target A: east 3, north 3, {motion}{end}").targets.size == 1
+  expect parse("{start}{end}ship") fails Mistake.at(4, :unknown_line)
+}
+
 fn complaint(text: Str) -> Text {
   _ = parse(text) catch mistake { return mistake.message() }
   "it was accepted"
