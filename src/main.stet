@@ -25,6 +25,9 @@ Options is cli.Cli {
   scene as "SCENE", out as "-o --out FILE", band as "--band DEGREES", head_on as "--head-on DEGREES"
 }
 
+// A diagram is only printed or saved if the whole scene was read without a mistake.
+claim before io.save_or_print(_, _) { last scene_file.parse returned _ }
+
 type Failure { exit_code: u8, message: Text }
 
 fn run(options: Options) {

@@ -65,6 +65,11 @@ pub fn Mistake.message(self) -> Text {
 }
 
 pub fn parse(text: Str) -> Scene {
+  // Every target is at least a metre from own ship, so she has a bearing.
+  claim if succeeds {
+    every target in result.targets { result.own.range_to(target) >= 1.0 / 1852.0 }
+  }
+
   // An editor shows a lone CR as a line break, so a comment or a title mustn't run on past one.
   unified = text.trim_prefix("\u{feff}").replace("\r\n", "\n").replace("\r", "\n")
   var draft = Draft {}
@@ -77,6 +82,9 @@ pub fn parse(text: Str) -> Scene {
 }
 
 type Draft { title: Text? = none, own: Vessel? = none, targets: List<Vessel> = [] }
+  claim every target in @targets {
+    @own is some(own) and own.range_to(target) >= scene.least_range
+  }
 
 fn Draft.add_line(edit self, line: Str) {
   if line.is_empty() or line.starts_with("#") { return }

@@ -80,3 +80,55 @@ test "a name may have punctuation, numbers and the words for fields" {
   name = each("Pilot: No. 1", "Ferry, heading north", "range 2", "Tug, tow 2", "A: North 1")
   expect parse("own {name}: east 0, north 0, {motion}").own.name == name
 }
+
+expect problem_with("bearing 180, range 10800, {motion}") == :off_the_chart
+expect problem_with("east 1, north 1, heading 0, course 0, speed 1000.1") == :bad_value(:speed)
+expect problem_with("east 1, north 1, range 1, {motion}") == :two_positions
+expect problem_with("north 1, bearing 10, range 1, {motion}") == :two_positions
+expect problem_with("bearing 10, range 0.000539, {motion}") == :on_top_of_own_ship
+expect problem_with("bearing 10, range 0.000541, {motion}") is none
+expect problem_with("east -10800, north 10800, heading 0, course 0, speed 1000,") is none
+
+test "no field has a default, and none may be given twice" {
+  position = each(["east 3", "north 4"], ["bearing 30", "range 4"])
+  fields = [position[0], position[1], "heading 1", "course 2", "speed 3"]
+  chosen = fields[each(0..5)]
+  field = Field.from_name(chosen.cut(' ').0) else panic("it's a field")
+  expect problem_with(fields.filter(other => other != chosen).join(", ")) == :missing(field)
+  expect problem_with("{fields.join(", ")}, {chosen}") == :repeated(field)
+}
+
+fn written(role: Str, vessel: Vessel) -> Text {
+  (heading, course) = (F64(vessel.heading) / 10.0, F64(vessel.course) / 10.0)
+  "{role} {vessel.name}: east {vessel.east}, north {vessel.north}, heading {heading}, course {course}, speed {vessel.speed}\n"
+}
+
+test "every vessel reads back as she was written, in order" (first: Vessel, others: List<Vessel>) {
+  own = Vessel { ..first, name: "Own" }
+  var targets = List<Vessel>(), text = written("own", own)
+  for index, other in others {
+    target = Vessel { ..other, name: "No. {index}" }
+    line = written("target", target)
+    if own.range_to(target) * 1852.0 < 1.0 {
+      expect parse(text + line) fails Mistake.at(_, :on_top_of_own_ship)
+    } else {
+      targets.push(target)
+      text.add(line)
+    }
+  }
+
+  expect parse(text) == Scene { title: "Encounter diagram", own, targets }
+}
+
+test "a bearing is true, and is taken from own ship and not from the last target" {
+  north = "target N: bearing 000, range 3, {motion}\n"
+  [first, second] = parse("{own_line}{north}{north.replace("000", "270")}").targets
+    else panic("there are two targets")
+  expect (first.east, first.north, second.east, second.north) == (1.0, 1.0, -2.0, -2.0)
+}
+
+expect complaint("own A: hedding 1")
+  == "line 1: \"hedding\" isn't one of east, north, bearing, range, heading, course, speed"
+
+expect complaint("own A: east 0, north 0, heading 400")
+  == "line 1: heading takes one number: degrees from 0 to 360, with at most one decimal"
