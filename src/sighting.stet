@@ -5,8 +5,9 @@ import ./scene { Scene, Vessel }
 
 pub type Trend = closing | steady | opening
 
-// A range that changes by less than this many knots is steady.
-const least_range_rate = 0.05
+// A range that changes by less than this many knots is steady. The allowance is for rounding, which
+// would otherwise put a rate of exactly 0.05 on either side, depending on the speeds.
+const least_range_rate = 0.05 - 1e-9
 
 pub data Sighting { encounter: Encounter, label: Label, range: F64, trend: Trend }
 

@@ -25,3 +25,45 @@ test "the trend goes by the tracks" (heading: Bearing) {
 test "no course or speed changes a label" (heading: Bearing, course: Bearing, speed: Knots) {
   expect one_mile_ahead(heading, course, speed).label == one_mile_ahead(heading, 0, 0.0).label
 }
+
+test "a range is steady below 0.05 knots, at any speed" {
+  for knots in 1..1000 {
+    own = Vessel { ..northbound, speed: F64(knots) }
+    for (thousandths, expected) in [
+      (-50, Trend.closing),
+      (-49, :steady),
+      (49, :steady),
+      (50, :opening),
+    ] {
+      ahead = Vessel { ..own, north: 1.0, speed: F64(knots * 1000 + thousandths) / 1000.0 }
+      expect sight(own, ahead, usual_margins).trend == expected
+    }
+  }
+}
+
+test "own ship closes by her track, even if she's set astern" {
+  anchored = Vessel { ..northbound, north: 1.0, speed: 0.0 }
+  expect trend(Vessel { ..northbound, heading: 1800 }, anchored) == :closing
+  expect trend(Vessel { ..northbound, course: 1800 }, anchored) == :opening
+  expect trend(Vessel { ..northbound, course: 900 }, anchored) == :steady
+}
+
+test "the trend is what the range then does" (own: Vessel, other: Vessel, range: u8) {
+  // A moment's run is short enough to show the rate.
+  miles = 0.1 + F64(range) / 100.0
+  target = Vessel { ..other, east: 0.6 * miles, north: -0.8 * miles }
+  (east, north) = (run(target).0 - run(own).0, run(target).1 - run(own).1)
+  knots = ((target.east + east).hypot(target.north + north) - miles) * 1e11
+  found = sight(Vessel { ..own, east: 0.0, north: 0.0 }, target, usual_margins).trend
+  match found {
+    :closing => expect knots < -0.049
+    :steady => expect knots.abs() < 0.051
+    :opening => expect knots > 0.049
+  }
+}
+
+// Returns how far east and north she goes in 1e-11 hours.
+fn run(vessel: Vessel) -> (F64, F64) {
+  course = (F64(vessel.course) / 10.0).to_radians()
+  (vessel.speed * course.sin() * 1e-11, vessel.speed * course.cos() * 1e-11)
+}
