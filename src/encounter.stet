@@ -70,6 +70,14 @@ pub proof fn shading_matches_the_label(encounter: Encounter, margins: Margins) {
       .any(band => { band.has(encounter.bearing) or band.has(encounter.aspect) })
 }
 
+// A vessel that can see the other's sternlight is never told that they're crossing or head-on.
+pub proof fn a_sternlight_is_never_crossing(encounter: Encounter, margins: Margins) {
+  spec stern = Light.stern.sector()
+  claim if stern.has(encounter.bearing) or stern.has(encounter.aspect) {
+    encounter.label(margins) is :overtaking | :doubtful
+  }
+}
+
 // The two vessels never disagree about what kind of meeting it is.
 pub proof fn both_bridges_agree(a: Bearing, b: Bearing, margins: Margins) {
   claim Encounter { bearing: a, aspect: b }.label(margins)

@@ -4,7 +4,7 @@ import vectors { Vec2, vec2 }
 import extra/space
 import ./bearing { Bearing }
 import ./rounding
-import ./scene { Miles, Vessel }
+import ./scene { Knots, Miles, Vessel }
 
 // The cosine and sine of a turn. The prover can't see into trigonometry, so this is checked as each
 // frame is made.
@@ -59,4 +59,15 @@ pub proof fn distances_are_unchanged(frame: Frame, a: Vessel, b: Vessel) {
 // No frame changes the angle between two directions, such as a heading and a course.
 pub proof fn angles_are_unchanged(frame: Frame, a: Bearing, b: Bearing) {
   claim bearing.relative(frame.direction(a), frame.direction(b)) == bearing.relative(a, b)
+}
+
+// A vessel's motion in a frame never depends on her heading.
+pub proof fn motion_ignores_the_heading(frame: Frame, vessel: Vessel, heading: Bearing) {
+  claim identical(frame.velocity(Vessel { ..vessel, heading }), frame.velocity(vessel))
+}
+
+// Own ship's track never turns or moves either frame.
+pub proof fn frames_ignore_the_track(own: Vessel, course: Bearing, speed: Knots) {
+  claim identical(north_up(Vessel { ..own, course, speed }), north_up(own))
+  claim identical(bow_up(Vessel { ..own, course, speed }), bow_up(own))
 }

@@ -1,7 +1,7 @@
 // What own ship makes of each target.
-import ./bearing
+import ./bearing { Bearing }
 import ./encounter { Encounter, Label, Margins }
-import ./scene { Scene, Vessel }
+import ./scene { Knots, Scene, Vessel }
 
 pub type Trend = closing | steady | opening
 
@@ -35,7 +35,7 @@ pub fn sight(own: Vessel, target: Vessel, margins: Margins) -> Sighting {
 pub fn sight_all(situation: Scene, margins: Margins) -> List<Sighting> {
   claim result.size == situation.targets.size
   claim every index, target in situation.targets {
-    result[index].label == sight(situation.own, target, margins).label
+    identical(result[index], sight(situation.own, target, margins))
   }
 
   situation.targets.map(target => sight(situation.own, target, margins))
@@ -45,4 +45,35 @@ pub fn sight_all(situation: Scene, margins: Margins) -> List<Sighting> {
 fn trend(own: Vessel, target: Vessel) -> Trend {
   rate = (target.velocity() - own.velocity()).dot(own.offset_to(target)) / own.range_to(target)
   if rate.abs() < least_range_rate { :steady } else if rate < 0.0 { :closing } else { :opening }
+}
+
+// Neither vessel's course or speed has any say in the bearing, the aspect or the label.
+pub proof fn tracks_never_change_a_label(
+  own: Vessel,
+  target: Vessel,
+  margins: Margins,
+  courses: (Bearing, Bearing),
+  speeds: (Knots, Knots),
+) {
+  spec other_own = Vessel { ..own, course: courses.0, speed: speeds.0 }
+  spec other_target = Vessel { ..target, course: courses.1, speed: speeds.1 }
+  claim if sight(own, target, margins) returns a {
+    if sight(other_own, other_target, margins) returns b {
+      a.encounter == b.encounter and a.label == b.label
+    }
+  }
+}
+
+// Neither vessel's heading has any say in whether the range is closing.
+pub proof fn headings_never_change_a_trend(
+  own: Vessel,
+  target: Vessel,
+  margins: Margins,
+  headings: (Bearing, Bearing),
+) {
+  spec other_own = Vessel { ..own, heading: headings.0 }
+  spec other_target = Vessel { ..target, heading: headings.1 }
+  claim if sight(own, target, margins) returns a {
+    if sight(other_own, other_target, margins) returns b { a.trend == b.trend }
+  }
 }
