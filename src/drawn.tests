@@ -42,6 +42,11 @@ pub fn only(shapes: [Shape], path: Str) -> Shape {
   shape
 }
 
+// Returns what's in a group, with paths that start inside it.
+pub fn inside(shapes: [Shape], group: Str) -> List<Shape> {
+  shapes.filter_map(shape => Shape { ..shape, path: try shape.path.strip_prefix("{group}/") })
+}
+
 pub fn numbers(text: Str) -> List<F64> {
   text.split_in(ascii_set_where(c => not (c is '0'..='9' | '.' | '-')))
     .filter_map(word => word.to_float())
@@ -58,6 +63,33 @@ pub fn Shape.number(self, attribute: Str) -> F64 {
 // Returns the points of the path's numbers, in pairs, as steps from its origin on the page.
 pub fn Shape.points(self) -> List<Vec2<F64>> {
   numbers(@tag.get("d") else "").chunks(2).map(pair => turned(vec2(pair[0], pair[1]), @turn))
+}
+
+// Returns where on the page each of the path's steps ends.
+pub fn Shape.corners(self) -> List<Vec2<F64>> {
+  path = @tag.get("d") else panic("{@path} isn't a path")
+  commands = path.bytes.filter(byte => byte.is_letter())
+  operands = path.split_in(ascii_set_where(c => c.is_letter())).list()[1..].map(numbers)
+  var corners = List<Vec2<F64>>(), pen = vec2(0.0, 0.0)
+  for index, command in commands {
+    pen = match (command, operands[index][..]) {
+      ('M' | 'L', [x, y]) | ('Q', [_, _, x, y]) | ('A', [_, _, _, _, _, x, y]) => vec2(x, y)
+      ('H', [x]) => vec2(x, pen.y)
+      ('Z', []) => continue
+      else => panic("an unknown step in {path}")
+    }
+
+    corners.push(@origin + turned(pen, @turn))
+  }
+
+  corners
+}
+
+// Returns the radius of the circular arc that the path starts with.
+pub fn Shape.arc_radius(self) -> F64 {
+  [_, _, across, down, ..] = numbers(@tag.get("d") else "") else panic("{@path} isn't an arc")
+  if across != down { panic("{@path} is an ellipse") }
+  across
 }
 
 // Whether the path is an arc that runs clockwise between these directions on the page.

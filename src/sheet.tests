@@ -1,5 +1,6 @@
 import ./drawn { Shape, all, direction, only, same_angle }
 import ./encounter { usual_margins }
+import ./samples { scene_of }
 import ./scene { Vessel }
 import ./scene_file
 import ./sectors
@@ -33,12 +34,6 @@ test "the rings measure the range" {
     apart = only(shapes, "{panel}/target/hull").origin - only(shapes, "{panel}/own/hull").origin
     expect (apart.length() / all(shapes, "{panel}/ring")[0].number("r") - 2.5).abs() < 0.001
   }
-}
-
-// Leaves out the targets that a scene file can't have.
-fn scene_of(own: Vessel, targets: [Vessel]) -> Scene {
-  apart = targets.filter(target => own.range_to(target) >= scene.least_range)
-  Scene { title: "Generated", own, targets: apart }
 }
 
 fn hulls(shapes: [Shape], panel: Str) -> List<Shape> {

@@ -1,0 +1,167 @@
+// Measures the marks in both plots against the scene, as a reader with a ruler would. The scale is
+// taken from the rings and the note, and the geometry shares nothing with the program's.
+import ./drawn { Shape, all, only }
+import ./encounter { Margins }
+import ./samples { Sample }
+
+test "both plots are true to the example, and to awkward scenes" {
+  expect_true_plots(samples.named(each(samples.Name.all)))
+}
+
+test "both plots are true to scattered vessels" (seed: u64) {
+  expect_true_plots(samples.scattered(seed))
+}
+
+test "both plots are true to any vessels" (own: Vessel, a: Vessel, b: Vessel, margins: Margins) {
+  expect_true_plots(Sample { situation: samples.scene_of(own, [a, b]), margins })
+}
+
+fn expect_true_plots(sample: Sample) {
+  shapes = sample.shapes()
+  for (name, up) in [("north-up", 0), ("bow-up", sample.situation.own.heading)] {
+    panel = read_panel(sample, shapes, name, degrees(up))
+    panel.expect_rings()
+    panel.expect_hulls()
+    panel.expect_sectors()
+    panel.expect_lines_of_sight()
+  }
+}
+
+data Panel {
+  sample: Sample,
+  shapes: List<Shape>,  // with paths that start inside the panel
+  up: F64,              // the true direction that should be at the top
+  middle: Point,
+  radius: F64,
+  pixels_per_mile: F64,
+}
+
+fn read_panel(sample: Sample, sheet: [Shape], name: Str, up: F64) -> Panel {
+  shapes = drawn.inside(sheet, name)
+  sea = only(shapes, "circle")
+  ring_miles = drawn.numbers(only(sheet, "scale").words)[0]
+  Panel {
+    sample,
+    shapes,
+    up,
+    middle: sea.origin,
+    radius: sea.number("r"),
+    pixels_per_mile: all(shapes, "ring")[0].number("r") / ring_miles,
+  }
+}
+
+fn degrees(tenths: Int) -> F64 { F64(tenths) / 10.0 }
+
+// Returns a step on the page, in a true direction.
+fn Panel.step(self, direction: F64, pixels: F64) -> Point {
+  radians = (direction - @up).to_radians()
+  vec2(radians.sin(), -radians.cos()) * pixels
+}
+
+// Returns where on the page a vessel belongs.
+fn Panel.place_of(self, vessel: Vessel) -> Point {
+  own = @sample.situation.own
+  miles = @step(90.0, vessel.east - own.east) + @step(0.0, vessel.north - own.north)
+  @middle + miles * @pixels_per_mile
+}
+
+fn Panel.vessels(self) -> List<Vessel> { [@sample.situation.own] + @sample.situation.targets }
+
+// Returns each vessel's shapes of one class, own ship's first.
+fn Panel.aboard(self, class: Str) -> List<Shape> {
+  all(@shapes, "own/{class}") + all(@shapes, "target/{class}")
+}
+
+// The file has hundredths of a pixel, and the scale is read from a ring that may be 50 pixels out.
+fn is_at(found: Point, wanted: Point) -> Bool { (found - wanted).length() < 0.06 }
+
+fn is_line(line: Shape, from: Point, to: Point) -> Bool {
+  line.corners() is [start, end] and is_at(start, from) and is_at(end, to)
+}
+
+fn Panel.expect_rings(self) {
+  rings = all(@shapes, "ring")
+  step = rings[0].number("r")
+  expect rings.size <= 5 and F64(rings.size + 1) * step > @radius - 0.05
+  for index, ring in rings {
+    expect ring.origin == @middle and ring.number("r") <= @radius
+    expect (ring.number("r") - F64(index + 1) * step).abs() < 0.05
+  }
+}
+
+fn Panel.expect_hulls(self) {
+  hulls = @aboard("hull")
+  expect hulls.size == @vessels().size
+  for index, vessel in @vessels() {
+    at = @place_of(vessel)
+    expect is_at(hulls[index].origin, at)
+
+    // She comes to a point at the bow, and is square at the stern.
+    ahead = @step(degrees(vessel.heading), 1.0)
+    outline =
+      hulls[index].corners().map(corner => corner - at).sorted_by(corner => corner.dot(ahead))
+    (bow, quarters) = (outline[outline.size - 1], outline[..2])
+    expect bow.dot(ahead) > 10.0 and bow.cross(ahead).abs() < 0.06
+    expect quarters.all(corner => corner.dot(ahead) < -5.0 and corner.cross(ahead).abs() > 3.0)
+  }
+}
+
+fn Panel.expect_sectors(self) {
+  band = F64(@sample.margins.band)
+  lights = [(0.0, 112.5), (247.5, 360.0), (112.5, 247.5)]
+  @expect_arcs("green", [lights[0]], is_slice: true)
+  @expect_arcs("red", [lights[1]], is_slice: true)
+  @expect_arcs("stern", [lights[2]], is_slice: true)
+  @expect_arcs("rim", lights, is_slice: false)
+  @expect_arcs("masthead", [(-112.5, 112.5)], is_slice: false)
+  @expect_arcs("band", [(112.5 - band, 112.5 + band), (247.5 - band, 247.5 + band)], is_slice: true)
+  @expect_spokes("cutoff", [112.5, 247.5])
+  @expect_spokes("heading", [0.0])
+}
+
+// Own ship's sectors have to reach every target, to show which one she's in. A target's have to
+// stand clear of her hull.
+fn Panel.least_reach(self, vessel_index: Int) -> F64 {
+  if vessel_index == 0 { 0.96 * @radius } else { 30.0 }
+}
+
+// Each vessel has just these arcs around her, in degrees clockwise from her bow.
+fn Panel.expect_arcs(self, class: Str, arcs: [(F64, F64)], is_slice: Bool) {
+  found = @aboard(class)
+  expect found.size == @vessels().size * arcs.size
+  for index, vessel in @vessels() {
+    (at, bow) = (@place_of(vessel), degrees(vessel.heading))
+    for nth, (from, to) in arcs {
+      shape = found[index * arcs.size + nth]
+      (radius, corners) = (shape.arc_radius(), shape.corners())
+      expect shape.spans(bow - @up + from, bow - @up + to)
+      expect @least_reach(index) <= radius <= @radius
+      expect is_at(corners[0], at + @step(bow + from, radius))
+      expect is_at(corners[1], at + @step(bow + to, radius))
+      expect if is_slice { corners.size == 3 and is_at(corners[2], at) } else { corners.size == 2 }
+    }
+  }
+}
+
+// Each vessel has just these lines out from her, in degrees clockwise from her bow.
+fn Panel.expect_spokes(self, class: Str, angles: [F64]) {
+  found = @aboard(class)
+  expect found.size == @vessels().size * angles.size
+  for index, vessel in @vessels() {
+    at = @place_of(vessel)
+    for nth, angle in angles {
+      line = found[index * angles.size + nth]
+      length = (line.corners()[1] - at).length()
+      expect length >= @least_reach(index)
+      expect is_line(line, at, at + @step(degrees(vessel.heading) + angle, length))
+    }
+  }
+}
+
+fn Panel.expect_lines_of_sight(self) {
+  lines = all(@shapes, "sight")
+  expect lines.size == @sample.situation.targets.size
+  for index, target in @sample.situation.targets {
+    expect is_line(lines[index], @middle, @place_of(target))
+  }
+}

@@ -1,0 +1,71 @@
+// Scenes for the tests that measure a whole diagram.
+import random
+import ./bearing { Degrees }
+import ./drawn { Shape }
+import ./encounter { Margins, usual_margins }
+import ./scene { Scene, Vessel }
+import ./scene_file
+import ./sheet
+
+pub data Sample { situation: Scene, margins: Margins }
+
+pub fn Sample.shapes(self) -> List<Shape> { drawn.read(sheet.draw(@situation, @margins)) }
+
+const example: [u8] = embed "../examples/tideway.txt"
+const own_line = "own A: east 0, north 0, heading 301.7, course 280, speed 8\n"
+
+pub type Name = tideway | alone | all_stopped | near_and_fast | far_apart | on_top_of_each_other
+
+pub fn named(name: Name) -> Sample {
+  text = match name {
+    :tideway => example.utf8_lossy()
+    :alone => own_line
+    :all_stopped => own_line.replace("speed 8", "speed 0")
+      + "target B: east 1, north 2, heading 10, course 20, speed 0"
+    :near_and_fast =>
+      own_line + "target B: bearing 200, range 0.0006, heading 90, course 200, speed 1000"
+    :far_apart => own_line.replace("east 0, north 0", "east -10800, north 10800")
+      + "target B: east 10800, north -10800, heading 0, course 359.9, speed 1000"
+    :on_top_of_each_other => own_line
+      + "target B: east 1, north 2, heading 10, course 20, speed 30\n"
+      + "target B: east 1, north 2, heading 200, course 20, speed 5"
+  }
+
+  situation = scene_file.parse(text) catch mistake { panic("{mistake.message()}") }
+  Sample { situation, margins: usual_margins }
+}
+
+// Generated vessels lean toward the ends of their ranges, where many mistakes cancel out. This
+// scene has no symmetry, whatever the seed, and may be metres or hundreds of miles across.
+pub fn scattered(seed: u64) -> Sample {
+  var rng = random.new(seed)
+  miles = 0.01 * 10.0.pow(5.0 * rng.float())
+  (east, north) = (200.0 * rng.float() - 100.0, 200.0 * rng.float() - 100.0)
+  var vessels = List<Vessel>()
+  for name in ["Own", "Tern", "Skua", "Auk"] {
+    range = if name == "Own" { 0.0 } else { miles * (0.3 + 0.7 * rng.float()) }
+    radians = 6.3 * rng.float()
+    vessels.push(Vessel {
+      name,
+      east: east + range * radians.sin(),
+      north: north + range * radians.cos(),
+      heading: rng.below(3600),
+      course: rng.below(3600),
+      speed: 2.0 + 28.0 * rng.float(),
+    })
+  }
+
+  Sample {
+    situation: Scene { title: "Scattered", own: vessels[0], targets: vessels[1..] },
+    margins: Margins {
+      band: Degrees.units(rng.below(226)),
+      head_on: Degrees.units(rng.below(226)),
+    },
+  }
+}
+
+// Leaves out the targets that a scene file can't have.
+pub fn scene_of(own: Vessel, targets: [Vessel]) -> Scene {
+  apart = targets.filter(target => own.range_to(target) >= scene.least_range)
+  Scene { title: "Generated", own, targets: apart }
+}
