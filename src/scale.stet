@@ -24,9 +24,11 @@ pub fn fit(situation: Scene) -> Scale {
   // With no targets, any scale would do.
   farthest = situation.targets.map(target => own.range_to(target)).max() else 1.0
 
-  // Vectors are as long as they can be without crowding out the vessels.
+  // Vectors are as long as they can be without crowding out the vessels. The allowance keeps
+  // rounding from ruling out a run of exactly 60%.
+  longest_run = (0.6 + 1e-9) * farthest
   vector_seconds = vector_times.last_where(seconds => {
-    vessels.all(vessel => vessel.speed * hours(seconds) <= 0.6 * farthest)
+    vessels.all(vessel => vessel.speed * hours(seconds) <= longest_run)
   }) else vector_times[0]
 
   var pixels_per_mile = target_radius / farthest
