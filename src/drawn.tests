@@ -13,20 +13,22 @@ pub data Shape {
 
 pub fn read(diagram: Str) -> List<Shape> {
   var shapes = List<Shape>()
-  var groups: List<(Text, Vec2<F64>, F64)> = [("", vec2(0.0, 0.0), 0.0)]
+  var open: List<(Text, Vec2<F64>, F64)> = [("", vec2(0.0, 0.0), 0.0)]
   for token in html.tokens(diagram) {
-    (around, origin, turn) = groups.last() else panic("a group was closed twice")
+    (around, origin, turn) = open.last() else panic("a group was closed twice")
     match token {
       :start(tag) => {
         path = "{around}/{tag.get("class") else tag.name}".trim_prefix("/")
         if tag.name == "g" {
           [x, y, more] = numbers(tag.get("transform") else "") else panic("an unknown transform")
-          groups.push((path, origin + turned(vec2(x, y), turn), turn + more))
+          group = Shape { path, tag, origin: origin + turned(vec2(x, y), turn), turn: turn + more }
+          open.push((path, group.origin, group.turn))
+          shapes.push(group)
         } else {
           shapes.push(Shape { path, tag, origin, turn })
         }
       }
-      :end(name) => if name == "g" { _ = groups.pop() }
+      :end(name) => if name == "g" { _ = open.pop() }
       :text(words) => shapes[shapes.size - 1].words.add(words.trim_chars("\n"))
       :comment(_) => {}
     }
@@ -45,6 +47,11 @@ pub fn only(shapes: [Shape], path: Str) -> Shape {
 // Returns what's in a group, with paths that start inside it.
 pub fn inside(shapes: [Shape], group: Str) -> List<Shape> {
   shapes.filter_map(shape => Shape { ..shape, path: try shape.path.strip_prefix("{group}/") })
+}
+
+// Returns what's in each of the groups with this path.
+pub fn groups(shapes: [Shape], path: Str) -> List<List<Shape>> {
+  shapes.split_where(shape => shape.path == path)[1..].map(rest => inside(rest, path))
 }
 
 pub fn numbers(text: Str) -> List<F64> {

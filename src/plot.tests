@@ -24,6 +24,8 @@ fn expect_true_plots(sample: Sample) {
     panel.expect_hulls()
     panel.expect_sectors()
     panel.expect_lines_of_sight()
+    panel.expect_vectors()
+    panel.expect_scene_fills_the_plot()
   }
 }
 
@@ -34,12 +36,13 @@ data Panel {
   middle: Point,
   radius: F64,
   pixels_per_mile: F64,
+  vector_hours: F64,
 }
 
 fn read_panel(sample: Sample, sheet: [Shape], name: Str, up: F64) -> Panel {
   shapes = drawn.inside(sheet, name)
   sea = only(shapes, "circle")
-  ring_miles = drawn.numbers(only(sheet, "scale").words)[0]
+  (ring_miles, vector_hours) = read_note(only(sheet, "scale").words)
   Panel {
     sample,
     shapes,
@@ -47,7 +50,23 @@ fn read_panel(sample: Sample, sheet: [Shape], name: Str, up: F64) -> Panel {
     middle: sea.origin,
     radius: sea.number("r"),
     pixels_per_mile: all(shapes, "ring")[0].number("r") / ring_miles,
+    vector_hours,
   }
+}
+
+// Returns the miles between rings, and the hours that a vector shows.
+fn read_note(note: Str) -> (F64, F64) {
+  ["Range", "rings", "are", miles, "NM", "apart.", "Vectors", "show", count, unit, ..] =
+    note.words().list() else panic("an unknown note")
+  expect note.ends_with("{unit} of motion over the ground.")
+  expect unit.ends_with("s") == (count != "1")
+  per_hour = match unit.trim_suffix("s") {
+    "second" => 3600.0
+    "minute" => 60.0
+    else => panic("an unknown unit")
+  }
+
+  (drawn.numbers(miles)[0], drawn.numbers(count)[0] / per_hour)
 }
 
 fn degrees(tenths: Int) -> F64 { F64(tenths) / 10.0 }
@@ -164,4 +183,49 @@ fn Panel.expect_lines_of_sight(self) {
   for index, target in @sample.situation.targets {
     expect is_line(lines[index], @middle, @place_of(target))
   }
+}
+
+// Returns where on the page her ground track takes a vessel, in the time that the note gives.
+fn Panel.tip_of(self, vessel: Vessel) -> Point {
+  miles = vessel.speed * @vector_hours
+  @place_of(vessel) + @step(degrees(vessel.course), miles * @pixels_per_mile)
+}
+
+fn Panel.expect_vectors(self) {
+  tracks = drawn.groups(@shapes, "track")
+  expect tracks.size == @vessels().size
+  for index, vessel in @vessels() {
+    track = tracks[index]
+    (at, wanted_tip) = (@place_of(vessel), @tip_of(vessel))
+    if vessel.speed == 0.0 { expect track.is_empty() }
+    if track.is_empty() {
+      expect is_at(wanted_tip, at)
+      continue
+    }
+
+    (shaft, head) = (only(track, "shaft"), only(track, "arrowhead"))
+    [tip, left, right] = head.corners() else panic("an arrowhead is a triangle")
+    neck = (left + right) * 0.5
+    expect is_at(tip, wanted_tip) and is_line(shaft, at, neck)
+
+    // The head points along her course. It's large enough to see, but no longer than the vector.
+    (length, head_length) = ((tip - at).length(), (tip - neck).length())
+    course = degrees(vessel.course)
+    expect min(length, 8.0) - 0.06 < head_length < length + 0.06
+    expect is_at(tip - neck, @step(course, head_length))
+    expect (left - right).dot(@step(course, 1.0)).abs() < 0.06
+    expect (left - right).length() > 0.5 * head_length - 0.06
+
+    expect all(track, "edge").map(edge => edge.corners()) == [shaft.corners(), head.corners()]
+  }
+}
+
+// Each target's sectors fit, as does each vector, and the scale isn't much smaller than that needs.
+fn Panel.expect_scene_fills_the_plot(self) {
+  reaches = @vessels().flat_map(vessel => [
+    (@place_of(vessel) - @middle).length() + 55.0,
+    (@tip_of(vessel) - @middle).length(),
+  ])
+  expect reaches.all(reach => reach < @radius)
+  expect @vessels().size == 1 or reaches.any(reach => reach > 0.9 * @radius)
 }

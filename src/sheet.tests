@@ -202,3 +202,9 @@ test "the key gives the margins that were used" {
   details = drawn.words(shapes, "key/entry/detail")
   expect details.has("22.5° ± 2.5° abaft the beam") and details.has("head-on: both within 3.0°")
 }
+
+test "the note gives a short time in seconds" {
+  (range, time) = each(("0.004", "1 second"), ("0.2", "30 seconds"), ("0.4", "1 minute"))
+  shapes = shapes_of(tideway.replace("east 4, north 5", "bearing 0, range {range}"))
+  expect only(shapes, "scale").words.contains("Vectors show {time} of motion")
+}
