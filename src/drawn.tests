@@ -67,6 +67,9 @@ pub fn Shape.number(self, attribute: Str) -> F64 {
   (@tag.get(attribute) else "").to_float() else panic("{attribute} isn't a number")
 }
 
+// Returns where on the page a text's baseline is anchored, or a rectangle's top left corner is.
+pub fn Shape.place(self) -> Vec2<F64> { @origin + turned(vec2(@number("x"), @number("y")), @turn) }
+
 // Returns the points of the path's numbers, in pairs, as steps from its origin on the page.
 pub fn Shape.points(self) -> List<Vec2<F64>> {
   numbers(@tag.get("d") else "").chunks(2).map(pair => turned(vec2(pair[0], pair[1]), @turn))

@@ -2,6 +2,7 @@
 // taken from the rings and the note, and the geometry shares nothing with the program's.
 import ./drawn { Shape, all, only }
 import ./encounter { Margins }
+import ./model
 import ./samples { Sample }
 
 test "both plots are true to the example, and to awkward scenes" {
@@ -26,7 +27,13 @@ fn expect_true_plots(sample: Sample) {
     panel.expect_lines_of_sight()
     panel.expect_vectors()
     panel.expect_scene_fills_the_plot()
+    panel.expect_tags()
+    panel.expect_compass()
   }
+
+  heading = model.written(sample.situation.own.heading)
+  expect only(shapes, "north-up/caption").words == "North up"
+  expect only(shapes, "bow-up/caption").words == "Own ship's frame: bow up, heading {heading}"
 }
 
 data Panel {
@@ -228,4 +235,60 @@ fn Panel.expect_scene_fills_the_plot(self) {
   ])
   expect reaches.all(reach => reach < @radius)
   expect @vessels().size == 1 or reaches.any(reach => reach > 0.9 * @radius)
+}
+
+fn Panel.expect_tags(self) {
+  (tags, leaders) = (drawn.groups(@shapes, "tag"), all(@shapes, "leader"))
+  expect tags.size == @vessels().size and leaders.size == tags.size
+  for index, vessel in @vessels() {
+    (card, leader) = (only(tags[index], "card"), leaders[index])
+    (name, label) = (only(tags[index], "name"), only(tags[index], "label"))
+    if index == 0 {
+      expect label.words == "own ship"
+    } else {
+      expect name.words.starts_with("{index}. ")
+      expect label.words == model.meeting(@sample.situation.own, vessel).label(@sample.margins)
+    }
+
+    // The words are on the card, and the card is on the plot.
+    size = vec2(card.number("width"), card.number("height"))
+    middle = card.place() + size * 0.5
+    expect (middle - @middle).length() < @radius
+    for words in [name, label] {
+      expect words.turn == 0.0 and words.tag.get("text-anchor") == "middle"
+      expect (words.place().x - middle.x).abs() < 0.06
+      expect (words.place().y - middle.y).abs() < size.y / 2.0
+    }
+
+    // The leader runs straight out from her to the card, and starts no farther off than her
+    // sectors.
+    at = @place_of(vessel)
+    [start, end] = leader.corners() else panic("a leader is one line")
+    gap = (start - at).length()
+    expect is_at(end, middle) and gap < (if index == 0 { 16.0 } else { 40.0 })
+    expect is_at(start, at + (middle - at).normalize_or_zero() * gap)
+
+    color = @aboard("hull")[index].tag.get("fill")
+    expect card.tag.get("fill") == color and leader.tag.get("stroke") == color
+  }
+}
+
+fn Panel.expect_compass(self) {
+  ticks = all(@shapes, "tick")
+  expect ticks.size == 72
+  for index, tick in ticks {
+    (direction, reach) = (F64(index * 5), (tick.corners()[1] - @middle).length())
+    expect reach > @radius + 2.0
+    expect is_line(tick, @middle + @step(direction, @radius), @middle + @step(direction, reach))
+  }
+
+  figures = all(@shapes, "north") + all(@shapes, "degrees")
+  expect figures.map(figure => figure.words).join(" ")
+    == "N 030 060 090 120 150 180 210 240 270 300 330"
+  for index, figure in figures {
+    // The middle of a figure is about a third of its size above its baseline.
+    middle = figure.place() - vec2(0.0, 0.35 * figure.number("font-size"))
+    expect figure.tag.get("text-anchor") == "middle"
+    expect (middle - @middle - @step(F64(index * 30), @radius + 24.0)).length() < 1.0
+  }
 }

@@ -130,6 +130,18 @@ test "each target has one tag in each plot, and no tag hides another or a hull" 
   }
 }
 
+test "four vessels don't crowd a plot, so no tag hides another or a hull" (seed: u64) {
+  shapes = samples.scattered(seed).shapes()
+  for (panel, _) in panels {
+    cards = all(shapes, "{panel}/tag/card")
+    outlines = hulls(shapes, panel).flat_map(hull => hull.corners())
+    for index, card in cards {
+      expect outlines.all(corner => are_apart(card, corner, svg.origin))
+      for other in cards[..index] { expect are_apart(card, other.origin, size_of(other)) }
+    }
+  }
+}
+
 fn size_of(card: Shape) -> svg.Point { vec2(card.number("width"), card.number("height")) }
 
 fn are_apart(card: Shape, middle: svg.Point, size: svg.Point) -> Bool {
