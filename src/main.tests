@@ -66,6 +66,9 @@ test "the margins change the labels" with scenarios {
     expect labels("near") == ["own ship", "crossing", "crossing"]
     expect labels("near --head-on 8") == ["own ship", "head-on", "crossing"]
     expect labels("near --band 7.5") == ["own ship", "crossing", "doubtful"]
+
+    reasons = drawn.words(drawn.read(run_command("near --band 7.5").stdout), "roster/row/why")
+    expect reasons[1].contains("assume overtaking")
   })
 }
 

@@ -1,3 +1,5 @@
+import ./model
+
 fn why(relative: Bearing, aspect: Bearing) -> Text {
   explain(Encounter { bearing: relative, aspect }, encounter.usual_margins)
 }
@@ -20,4 +22,51 @@ test "the reason fits the label" (meeting: Encounter, margins: Margins) {
   expect sentence.contains("stern sector") == (label == :overtaking)
   expect sentence.contains("nearly ahead") == (label == :head_on)
   expect sentence.contains("shows") == (label == :crossing)
+}
+
+// The bow, the beams and the stern, and both sides of each edge that the margins below make.
+fn telling_angles() -> List<Bearing> {
+  starboard = [
+    0, 1, 60, 61, 225, 226, 899, 900, 1074, 1075, 1124, 1125, 1126, 1175, 1176, 1350, 1351, 1800,
+  ]
+  starboard.flat_map(angle => [bearing.normalize(angle), bearing.normalize(-angle)])
+}
+
+test "the reason names the right vessel, side and light" {
+  margins = Margins { band: each(0, 5, 22.5), head_on: each(0, 6, 22.5) }
+  for relative in telling_angles() {
+    for aspect in telling_angles() {
+      expect explain(Encounter { bearing: relative, aspect }, margins)
+        .starts_with(model_opening(model.Meeting { bearing: relative, aspect }, margins))
+    }
+  }
+}
+
+fn model_opening(meeting: model.Meeting, margins: Margins) -> Text {
+  (she_may_overtake, own_may_overtake) = (
+    model.is_in_band(meeting.bearing, margins) or model.is_astern(meeting.bearing),
+    model.is_in_band(meeting.aspect, margins) or model.is_astern(meeting.aspect),
+  )
+  match (meeting.label(margins), she_may_overtake, own_may_overtake) {
+    ("doubtful", true, true) => "Each is abaft the other's beam"
+    ("doubtful", true, false) => "She's in own ship's band"
+    ("doubtful", false, true) => "Own ship is in her band"
+    ("overtaking", true, true) => "Each is in the other's stern sector"
+    ("overtaking", true, false) => "She's in own ship's stern sector"
+    ("overtaking", false, true) => "Own ship is in her stern sector"
+    ("head-on", _, _) => "Each has the other ahead"
+    else => "She's {model_side(meeting.bearing)}, and shows {model_lights(meeting.aspect)}."
+  }
+}
+
+table model_side(relative: Int) -> Str {
+  0        => "dead ahead"
+  1..=1800 => "on own ship's starboard side"
+  else     => "on own ship's port side"
+}
+
+table model_lights(aspect: Int) -> Str {
+  0        => "red and green"
+  1..=1800 => "green"
+  else     => "red"
 }
