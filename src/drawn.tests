@@ -18,9 +18,10 @@ pub fn read(diagram: Str) -> List<Shape> {
     (around, origin, turn) = open.last() else panic("a group was closed twice")
     match token {
       :start(tag) => {
+        check_attributes(tag)
         path = "{around}/{tag.get("class") else tag.name}".trim_prefix("/")
         if tag.name == "g" {
-          [x, y, more] = numbers(tag.get("transform") else "") else panic("an unknown transform")
+          (x, y, more) = read_transform(tag.get("transform") else "")
           group = Shape { path, tag, origin: origin + turned(vec2(x, y), turn), turn: turn + more }
           open.push((path, group.origin, group.turn))
           shapes.push(group)
@@ -34,7 +35,29 @@ pub fn read(diagram: Str) -> List<Shape> {
     }
   }
 
+  if open.size != 1 { panic("a group wasn't closed") }
   shapes
+}
+
+// Any other attribute, such as `display` or `style`, could hide or move a shape without the tests
+// seeing it. So teach them about it before you add it here.
+const known_attributes = """
+  xmlns viewbox class d x y r rx width height font-family font-size font-weight text-anchor
+  fill fill-opacity stroke stroke-width stroke-opacity stroke-dasharray
+  """
+
+fn check_attributes(tag: html.Tag) {
+  for (name, _) in tag.attributes {
+    if tag.name == "g" and name is not "class" | "transform" { panic("a group has {name}") }
+    if tag.name != "g" and not known_attributes.words().has(name) { panic("{name} is unknown") }
+  }
+}
+
+fn read_transform(text: Str) -> (F64, F64, F64) {
+  ["translate", _, " rotate", _, ""] =
+    text.split_in(ascii_set("()")).list() else panic("an unknown transform")
+  [x, y, turn] = numbers(text) else panic("an unknown transform")
+  (x, y, turn)
 }
 
 pub fn all(shapes: [Shape], path: Str) -> List<Shape> { shapes.filter(shape => shape.path == path) }

@@ -220,3 +220,75 @@ test "the note gives a short time in seconds" {
   shapes = shapes_of(tideway.replace("east 4, north 5", "bearing 0, range {range}"))
   expect only(shapes, "scale").words.contains("Vectors show {time} of motion")
 }
+
+test "everything is on the page, and the plots, the key and the table are apart" {
+  shapes = samples.named(each(:tideway, :alone)).shapes()
+  page = only(shapes, "svg")
+  size = size_of(page)
+  expect page.tag.get("xmlns") == "http://www.w3.org/2000/svg"
+  expect drawn.numbers(page.tag.get("viewbox") else "") == [0.0, 0.0, size.x, size.y]
+  expect size_of(only(shapes, "rect")) == size
+
+  (left, right) = (extent(shapes, "north-up"), extent(shapes, "bow-up"))
+  (strip, listing) = (extent(shapes, "key"), extent(shapes, "roster"))
+  for part in [left, right, strip, listing] {
+    expect part.low.x > 0.0 and part.high.x < size.x and part.high.y < size.y
+  }
+
+  expect left.high.x < right.low.x
+  for part in [left, right] {
+    expect only(shapes, "scale").place().y < part.low.y and part.high.y < strip.low.y
+  }
+
+  expect strip.high.y < listing.low.y
+}
+
+data Extent { low: svg.Point, high: svg.Point }
+
+// Returns the box around a group's paths, and the points that its words are anchored at.
+fn extent(shapes: [Shape], group: Str) -> Extent {
+  var points = List<svg.Point>()
+  for shape in drawn.inside(shapes, group) {
+    if shape.tag.name == "path" { points.extend(shape.corners()) }
+    if shape.tag.name is "text" | "rect" { points.push(shape.place()) }
+  }
+
+  var box = Extent { low: points[0], high: points[0] }
+  for point in points {
+    box = Extent { low: box.low.min(point), high: box.high.max(point) }
+  }
+
+  box
+}
+
+test "the title is shown, and is cut short if it doesn't fit" {
+  titled = shapes_of("title A & B\n{tideway}")
+  expect drawn.words(titled, "title") == ["A & B", "A & B"]  // the file's, and the one that's drawn
+
+  long = shapes_of("title {"W".repeat(99)}\n{tideway.replace("Tern", "W".repeat(99))}")
+  expect drawn.words(long, "title")[1] == "{"W".repeat(47)}…"
+  expect drawn.words(long, "roster/row/vessel")[1] == "1. {"W".repeat(13)}…"
+}
+
+test "each sample in the key is beside its own name, and the band is as wide as was asked" {
+  shapes = drawn.read(draw(scene_file.parse(tideway), Margins { band: 20, head_on: 3 }))
+  entries = drawn.groups(shapes, "key/entry")
+  for (name, class) in [
+    ("Light sectors", "green"),
+    ("Masthead light", "masthead"),
+    ("Doubtful band", "band"),
+    ("Heading", "heading"),
+    ("Ground track", "track/shaft"),
+    ("Line of sight", "sight"),
+  ] {
+    entry = entries.first_where(parts => only(parts, "name").words == name)
+      else panic("an entry is missing")
+    (sample, real) =
+      (all(entry, class)[0], shapes.first_where(shape => shape.path.ends_with(class)))
+    for attribute in ["fill", "stroke", "stroke-dasharray"] {
+      expect sample.tag.get(attribute) == real?.tag.get(attribute)
+    }
+  }
+
+  expect all(shapes, "key/entry/band")[0].spans(92.5, 132.5)
+}

@@ -1,0 +1,144 @@
+// A mark that's in the right place still has to show, and in the color that gives it its meaning.
+import arrays
+import ./drawn { Shape, all, only }
+import ./samples
+
+fn example() -> List<Shape> { samples.named(:tideway).shapes() }
+
+// Returns the red, green and blue of a color such as #1fd17a, from 0 to 1.
+fn channels(color: Str) -> List<F64> {
+  [1, 3, 5].map(at => F64(color[at..at + 2].parse_digits(16) else panic("a bad color")) / 255.0)
+}
+
+// A shape is seen by its fill, or if it has none, by its stroke.
+fn paint_of(shape: Shape) -> Str {
+  if shape.tag.get("fill") == "none" { "stroke" } else { "fill" }
+}
+
+fn color_of(shape: Shape) -> Text { shape.tag.get(paint_of(shape)) else panic("it has no color") }
+
+fn opacity_of(shape: Shape) -> F64 {
+  attribute = "{paint_of(shape)}-opacity"
+  if shape.tag.get(attribute) is none { 1.0 } else { shape.number(attribute) }
+}
+
+// Returns how far a shape changes the color that's behind it, from 0 to 1.
+fn contrast(shape: Shape, behind: Shape) -> F64 {
+  if paint_of(shape) == "stroke" and shape.tag.get("stroke-width") is not none {
+    if shape.number("stroke-width") < 1.0 { return 0.0 }
+  }
+
+  if shape.tag.name == "text" and shape.number("font-size") < 12.0 { return 0.0 }
+  (front, back) = (channels(color_of(shape)), channels(color_of(behind)))
+  [red, green, blue] = arrays.map([0, 1, 2], at => (front[at] - back[at]).abs())
+  max(red, max(green, blue)) * opacity_of(shape)
+}
+
+// Returns what a mark in a plot is drawn on, and the least contrast that it needs. The lights are
+// only a tint, and the bands have to stand out from them.
+table needs(class: Str) -> (Backdrop, F64) {
+  "caption" or "tick" or "north" or "degrees" => (:paper, 0.5)
+  "green" or "red" or "stern" or "ring"       => (:sea, 0.08)
+  "band"                                      => (:sea, 0.25)
+  "name" or "label"                           => (:card, 0.5)
+  else                                        => (:sea, 0.5)
+}
+
+type Backdrop = paper | sea | card
+
+test "every mark in a plot shows against what's behind it" {
+  sheet = example()
+  shapes = drawn.inside(sheet, each("north-up", "bow-up"))
+  for index, shape in shapes {
+    class = class_of(shape)
+
+    // A vector's edge is meant to be the color of the sea.
+    if shape.tag.name == "g" or class is "circle" | "edge" { continue }
+    (backdrop, least) = needs(class)
+    behind = match backdrop {
+      :paper => only(sheet, "rect")
+      :sea => only(shapes[..index], "circle")
+      :card => shapes[..index].last_where(earlier => earlier.path == "tag/card")
+        else panic("a tag has a card")
+    }
+
+    expect contrast(shape, behind) >= least
+  }
+}
+
+fn class_of(shape: Shape) -> Text { shape.tag.get("class") else shape.tag.name }
+
+test "the words outside the plots show too" {
+  sheet = example()
+  for shape in sheet.filter(shape => shape.tag.name == "text") {
+    behind = only(sheet, if shape.path.starts_with("key/") { "key/card" } else { "rect" })
+    expect contrast(shape, behind) >= 0.5
+  }
+}
+
+test "nothing is hidden by what's drawn over it" {
+  shapes = drawn.inside(example(), each("north-up", "bow-up"))
+  for (under, over) in [
+    ("own/stern", "own/band"),
+    ("own/band", "target/green"),
+    ("target/band", "track/shaft"),
+    ("target/band", "target/hull"),
+    ("track/shaft", "own/hull"),
+    ("leader", "tag/card"),
+  ] {
+    last_under = shapes.find_last_where(shape => shape.path == under) else panic("it's missing")
+    expect all(shapes[..last_under], over).is_empty()
+  }
+
+  for parts in drawn.groups(shapes, "track") {
+    expect parts.map(class_of) == ["edge", "edge", "shaft", "arrowhead"]
+  }
+
+  // Own ship's sectors cover the plot, so the rings have to show through them.
+  for class in ["green", "red", "stern", "band"] {
+    expect all(shapes, "own/{class}").all(slice => opacity_of(slice) <= 0.5)
+  }
+}
+
+fn hue(shape: Shape) -> Str {
+  [red, green, blue] = channels(color_of(shape)) else panic("a color has three channels")
+  hue_for(red > 0.7, green > 0.7, blue > 0.7)
+}
+
+table hue_for(red: Bool, green: Bool, blue: Bool) -> Str {
+  true  | true  | true  => "white"
+  true  | true  | false => "amber"
+  true  | false | false => "red"
+  false | true  | false => "green"
+  false | true  | true  => "blue"
+  _     | _     | _     => "another"
+}
+
+test "each light, band and line has its own color, in the plots and in the key" {
+  sheet = example()
+  (class, wanted) = each(
+    ("green", "green"),
+    ("red", "red"),
+    ("stern", "white"),
+    ("masthead", "white"),
+    ("band", "amber"),
+    ("cutoff", "amber"),
+    ("shaft", "blue"),
+    ("arrowhead", "blue"),
+  )
+  marks = sheet.filter(shape => class_of(shape) == class)
+  expect marks.any(mark => mark.path.starts_with("key/"))
+  expect marks.all(mark => hue(mark) == wanted)
+}
+
+test "a light's rim has its color" {
+  sheet = example()
+  for index, shape in sheet {
+    if class_of(shape) == "rim" { expect color_of(shape) == color_of(sheet[index - 1]) }
+  }
+}
+
+test "no two labels have the same color, and none has own ship's" {
+  colors = Set.of(Label.all.map(label => Text(of_label(label))))
+  expect colors.size == 4 and not colors.has(own_hull)
+}
