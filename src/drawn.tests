@@ -12,6 +12,7 @@ pub data Shape {
 }
 
 pub fn read(diagram: Str) -> List<Shape> {
+  check_nesting(diagram)
   var shapes = List<Shape>()
   var open: List<(Text, Vec2<F64>, F64)> = [("", vec2(0.0, 0.0), 0.0)]
   for token in html.tokens(diagram) {
@@ -35,8 +36,18 @@ pub fn read(diagram: Str) -> List<Shape> {
     }
   }
 
-  if open.size != 1 { panic("a group wasn't closed") }
   shapes
+}
+
+// A browser shows an error in place of the whole picture if one element isn't closed.
+fn check_nesting(diagram: Str) {
+  var open = List<Text>()
+  for token in html.tokens(diagram) {
+    if token is :start(tag) and not tag.is_self_closing { open.push(tag.name) }
+    if token is :end(name) and open.pop() != name { panic("</{name}> is out of place") }
+  }
+
+  if not open.is_empty() { panic("an element isn't closed") }
 }
 
 // Any other attribute, such as `display` or `style`, could hide or move a shape without the tests
@@ -92,6 +103,28 @@ pub fn Shape.number(self, attribute: Str) -> F64 {
 
 // Returns where on the page a text's baseline is anchored, or a rectangle's top left corner is.
 pub fn Shape.place(self) -> Vec2<F64> { @origin + turned(vec2(@number("x"), @number("y")), @turn) }
+
+// Returns where a text starts and ends across the page. Arial's letters average half their size.
+pub fn Shape.text_span(self) -> (F64, F64) {
+  width = 0.5 * @number("font-size") * F64(@words.char_count())
+  left = @place().x - match @tag.get("text-anchor") else "start" {
+    "end" => width
+    "middle" => width / 2.0
+    else => 0.0
+  }
+
+  (left, left + width)
+}
+
+// Whether a text is inside this rectangle.
+pub fn Shape.holds(self, text: Shape) -> Bool {
+  (corner, baseline) = (@place(), text.place().y)
+  (left, right) = text.text_span()
+  corner.x < left
+    and right < corner.x + @number("width")
+    and corner.y < baseline - 0.7 * text.number("font-size")
+    and baseline < corner.y + @number("height")
+}
 
 // Returns the points of the path's numbers, in pairs, as steps from its origin on the page.
 pub fn Shape.points(self) -> List<Vec2<F64>> {

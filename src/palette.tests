@@ -142,3 +142,18 @@ test "no two labels have the same color, and none has own ship's" {
   colors = Set.of(Label.all.map(label => Text(of_label(label))))
   expect colors.size == 4 and not colors.has(own_hull)
 }
+
+test "areas are filled and lines aren't, and only the heading and the line of sight are broken" {
+  for shape in example().filter(shape => shape.tag.name == "path") {
+    class = class_of(shape)
+    is_area = class is "green" | "red" | "stern" | "band" | "hull" | "arrowhead"
+    expect (paint_of(shape) == "fill") == is_area
+
+    dashes = drawn.numbers(shape.tag.get("stroke-dasharray") else "")
+    match class {
+      "heading" => expect dashes is [dash, gap] and dash > gap
+      "sight" => expect dashes is [dot, gap] and 1.0 <= dot < gap
+      else => expect dashes.is_empty()
+    }
+  }
+}

@@ -254,6 +254,7 @@ fn Panel.expect_tags(self) {
     size = vec2(card.number("width"), card.number("height"))
     middle = card.place() + size * 0.5
     expect (middle - @middle).length() < @radius
+    expect card.holds(label) and name.place().y + 10.0 < label.place().y
     for words in [name, label] {
       expect words.turn == 0.0 and words.tag.get("text-anchor") == "middle"
       expect (words.place().x - middle.x).abs() < 0.06

@@ -29,6 +29,14 @@ test "the reasons go by the margins that the labels do" {
   expect_true_table(Sample { situation, margins })
 }
 
+test "no cell runs into the next" {
+  shapes = samples.named(each(samples.Name.all)).shapes()
+  for row in drawn.groups(shapes, "roster/row") {
+    spans = row.filter(shape => shape.words != "").map(cell => cell.text_span())
+    for index in 1..spans.size { expect spans[index - 1].1 < spans[index].0 }
+  }
+}
+
 fn expect_true_table(sample: Sample) {
   (own, targets) = (sample.situation.own, sample.situation.targets)
   shapes = sample.shapes()
@@ -42,6 +50,7 @@ fn expect_true_table(sample: Sample) {
     expect only(row, "vessel").words.starts_with("{index + 1}. ")
     expect_motion(row, target)
     expect_findings(row, own, target, sample.margins)
+    expect only(row, "card").holds(only(row, "label"))
     expect only(row, "card").tag.get("fill")
       == all(shapes, "north-up/target/hull")[index].tag.get("fill")
   }

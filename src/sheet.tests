@@ -142,6 +142,36 @@ test "four vessels don't crowd a plot, so no tag hides another or a hull" (seed:
   }
 }
 
+test "tags keep off the vectors where there's room" {
+  shapes = shapes_of(five_meetings.utf8_lossy())
+  for (panel, _) in panels {
+    for arrow in all(shapes, "{panel}/track/arrowhead") {
+      along = [0.25, 0.5, 0.75, 1.0].map(part => arrow.origin.mix(arrow.corners()[0], part))
+      for card in all(shapes, "{panel}/tag/card") {
+        expect along.all(point => are_apart(card, point, svg.origin))
+      }
+    }
+  }
+}
+
+test "a crowded plot has every tag, and none is on top of a vessel" {
+  var text = "own A: east 0, north 0, heading 20, course 30, speed 0\n"
+  for index in 0..30 {
+    text.add(
+      "target B: bearing {index * 137 % 360}, range {5 + index}, heading 0, course 0, speed 0\n"
+    )
+  }
+
+  shapes = shapes_of(text)
+  for (panel, _) in panels {
+    cards = all(shapes, "{panel}/tag/card")
+    expect cards.size == 31
+    for hull in hulls(shapes, panel) {
+      expect cards.all(card => are_apart(card, hull.origin, svg.origin))
+    }
+  }
+}
+
 fn size_of(card: Shape) -> svg.Point { vec2(card.number("width"), card.number("height")) }
 
 fn are_apart(card: Shape, middle: svg.Point, size: svg.Point) -> Bool {
@@ -212,6 +242,7 @@ test "the table gives each vessel's figures" {
 test "the key gives the margins that were used" {
   shapes = drawn.read(draw(scene_file.parse(tideway), Margins { band: 2.5, head_on: 3 }))
   details = drawn.words(shapes, "key/entry/detail")
+  expect details[0] == "placed by heading" and details[4] == "course and speed over ground"
   expect details.has("22.5° ± 2.5° abaft the beam") and details.has("head-on: both within 3.0°")
 }
 
