@@ -53,6 +53,14 @@ test "--band takes tenths of a degree, up to the beam" with scenarios {
   })
 }
 
+test "--head-on is 6 degrees unless it's given, and has the same limits" with scenarios {
+  with_tool(() => {
+    expect run_command("in --head-on 6") == run_command("in")
+    expect run_command("in --head-on {each("0", "22.5")}").exit_code == 0
+    expect run_command("in --head-on {each("22.6", "-1", "1.25", "wide")}").exit_code == 2
+  })
+}
+
 test "the margins change the labels" with scenarios {
   with_tool(() => {
     write_file(

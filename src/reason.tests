@@ -9,11 +9,12 @@ expect why(3150, 450) == "She's on own ship's port side, and shows green."
 expect why(900, 0) == "She's on own ship's starboard side, and shows red and green."
 expect why(0, 900) == "She's dead ahead, and shows green."
 expect why(20, 3590) == "Each has the other ahead, or nearly ahead."
-expect why(1800, 0).starts_with("She's in own ship's stern sector")
-expect why(0, 1800).starts_with("Own ship is in her stern sector")
+expect why(1800, 0) == "She's in own ship's stern sector, and is overtaking if coming up."
+expect why(0, 1800) == "Own ship is in her stern sector, and is overtaking if coming up."
 expect why(1800, 1800) == "Each is in the other's stern sector."
-expect why(1100, 0).starts_with("She's in own ship's band")
-expect why(0, 2500).starts_with("Own ship is in her band")
+expect why(1100, 0) == "She's in own ship's band, and must assume overtaking if coming up."
+expect why(0, 2500) == "Own ship is in her band, and must assume overtaking if coming up."
+expect why(1100, 1800) == "Each is abaft the other's beam. Assume overtaking if one comes up."
 
 test "the reason fits the label" (meeting: Encounter, margins: Margins) {
   sentence = explain(meeting, margins).lower_ascii()

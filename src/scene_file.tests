@@ -132,3 +132,19 @@ expect complaint("own A: hedding 1")
 
 expect complaint("own A: east 0, north 0, heading 400")
   == "line 1: heading takes one number: degrees from 0 to 360, with at most one decimal"
+
+test "each message says what's wrong" {
+  (problem, words) = each(
+    (Problem.second_title, "already has a title"),
+    (Problem.second_own_ship, "already has an own ship"),
+    (Problem.target_before_own_ship, "has to come before the targets"),
+    (Problem.no_name, "needs a name"),
+    (Problem.field_in_name, "its own line"),
+    (Problem.repeated(:course), "course is given twice"),
+    (Problem.two_positions, "but not both"),
+    (Problem.own_ship_by_bearing, "as east and north"),
+    (Problem.off_the_chart, "over 10800 nautical miles"),
+    (Problem.on_top_of_own_ship, "within a metre"),
+  )
+  expect problem.message().contains(words)
+}
