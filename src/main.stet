@@ -28,6 +28,15 @@ Options is cli.Cli {
 // A diagram is only printed or saved if the whole scene was read without a mistake.
 claim before io.save_or_print(_, _) { last scene_file.parse returned _ }
 
+claim never uses files except [
+  io.reader_or_stdin,
+  io.Reader.read_all,
+  io.is_same_file,
+  io.save_or_print,
+]
+
+claim never uses Stdout except [cli.read, cli.report, io.save_or_print]
+
 type Failure { exit_code: u8, message: Text }
 
 fn run(options: Options) {
