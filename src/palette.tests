@@ -1,5 +1,4 @@
 // A mark that's in the right place still has to show, and in the color that gives it its meaning.
-import arrays
 import ./drawn { Shape, all, only }
 import ./samples
 
@@ -30,8 +29,8 @@ fn contrast(shape: Shape, behind: Shape) -> F64 {
 
   if shape.tag.name == "text" and shape.number("font-size") < 12.0 { return 0.0 }
   (front, back) = (channels(color_of(shape)), channels(color_of(behind)))
-  [red, green, blue] = arrays.map([0, 1, 2], at => (front[at] - back[at]).abs())
-  max(red, max(green, blue)) * opacity_of(shape)
+  change = [0, 1, 2].map(at => (front[at] - back[at]).abs()).max() else panic("there are three")
+  change * opacity_of(shape)
 }
 
 // Returns what a mark in a plot is drawn on, and the least contrast that it needs. The lights are
