@@ -28,6 +28,9 @@ cmp out saved.svg
 
 expect_exit 2 "$PROGRAM" scene --out scene
 expect_text err 'would overwrite the scene'
+expect_exit 2 "$PROGRAM" --out scene < scene
+expect_text err 'would overwrite the scene'
+expect_text scene 'own Osprey'
 
 expect_exit 2 "$PROGRAM" missing
 expect_text err 'no such file or folder'
