@@ -45,6 +45,24 @@ test "a failure says why, and changes no file" with scenarios {
   })
 }
 
+test "however a scene is given and --out is spelled, the scene survives" with scenarios {
+  with_tool(() => {
+    text = each(tideway, "\u{feff}{tideway.replace("\n", "\r\n")}")
+    write_file("in", text)
+    expect run_command("{each("in", "./in", "-", "")} -o {each("in", "./in")}", input: text)
+      == refusal(2, "--out would overwrite the scene")
+    expect read_file("in") == text
+  })
+}
+
+test "--out replaces any other file, even one of the scene's size" with scenarios {
+  with_tool(() => {
+    write_file("old.svg", each("", "x".repeat(tideway.size), tideway + "x"))
+    expect run_command("{each("in", "-")} -o old.svg", input: tideway) == CommandResult {}
+    expect read_file("old.svg") == run_command("in").stdout
+  })
+}
+
 test "--band takes tenths of a degree, up to the beam" with scenarios {
   with_tool(() => {
     expect run_command("in --band 5") == run_command("in")
