@@ -43,4 +43,5 @@
 - A range that changes by less than 0.05 knots is steady.
 - Targets are numbered in the order they're listed. A name or a title that doesn't fit is cut short.
 - Tags overlap only when the plot is crowded. The table always lists every target.
-- `--out` replaces its file whole or not at all, and refuses to replace the file named as the scene.
+- `--out` replaces its file whole or not at all, and refuses to replace a file that holds the
+  scene, even if the scene came on standard input.

@@ -31,7 +31,8 @@ claim before io.save_or_print(_, _) { last scene_file.parse returned _ }
 claim never uses files except [
   io.reader_or_stdin,
   io.Reader.read_all,
-  io.is_same_file,
+  io.stat,
+  io.read,
   io.save_or_print,
 ]
 
@@ -49,7 +50,7 @@ fn run(options: Options) {
 
   diagram =
     sheet.draw(situation, encounter.Margins { band: options.band, head_on: options.head_on })
-  save(diagram, out, source) catch io.Error(e) {
+  save(diagram, out, text) catch io.Error(e) {
     fail Failure { exit_code: 3, message: "the diagram wasn't written: {e}" }
   }
 }
@@ -59,12 +60,20 @@ fn read_scene(source: Path?) -> Text {
     else fail Failure { exit_code: 1, message: "the scene isn't UTF-8 text" }
 }
 
-fn save(diagram: Str, out: Path?, source: Path?) {
-  if out is some(target) and source is some(original) and io.is_same_file(target, original) {
+fn save(diagram: Str, out: Path?, scene_text: Str) {
+  if out is some(target) and holds(target, scene_text) {
     fail Failure { exit_code: 2, message: "--out would overwrite the scene" }
   }
 
   io.save_or_print(out, add => add(diagram))
+}
+
+// This goes by what's in the file, since a scene on standard input has no name to compare.
+fn holds(file: Path, text: Str) -> Bool {
+  io.stat(file) is some(found)
+    and found.kind is :file
+    and found.size == text.size
+    and io.read(file) == text.bytes
 }
 
 fn main() -> u8 {
