@@ -29,6 +29,11 @@ test "a line ends with LF, CR LF or CR" {
   expect parse("{start}{end}ship") fails Mistake.at(4, :unknown_line)
 }
 
+test "a word processor's line separator doesn't hide a target in a comment" {
+  text = "{own_line}# A comment\u{2028}target A: east 3, north 3, {motion}"
+  expect parse(text).targets.size == 1
+}
+
 fn complaint(text: Str) -> Text {
   _ = parse(text) catch mistake { return mistake.message() }
   "it was accepted"
