@@ -22,11 +22,14 @@ test "a scene is read, with either kind of position" {
 
 expect parse("\u{feff}{own_line.replace("\n", "\r\n")}") == parse(own_line)
 
-test "a line ends with LF, CR LF or CR" {
-  end = each("\n", "\r\n", "\r")
+test "a line ends wherever Unicode says that it must" {
+  end = each("\n", "\r\n", "\r", "\u{b}", "\u{c}", "\u{85}", "\u{2028}", "\u{2029}")
   start = "{own_line}{each("# A comment", "title A title")}{end}"
   expect parse("{start}target A: east 3, north 3, {motion}{end}").targets.size == 1
   expect parse("{start}{end}ship") fails Mistake.at(4, :unknown_line)
+
+  lines = "title A title\n# A comment\n{own_line}target A: east 3, north 3, {motion}\n"
+  expect parse(lines.replace("\n", end)) == parse(lines)
 }
 
 test "a word processor's line separator doesn't hide a target in a comment" {
