@@ -31,7 +31,7 @@
   vessel is drawn at her exact position.
 - A target within a metre of own ship is refused, since she has no useful bearing. Targets may be on
   top of each other.
-- A line ends with LF, CR LF or CR.
+- A line ends with LF, CR LF, CR or another of Unicode's line breaks: VT, FF, NEL, U+2028 or U+2029.
 - A name may have colons and commas, but not one that's followed by a field and its number, as in
   `Tern: east 2`. That's refused, since it's what two lines look like when they've run together.
 - Positions and ranges go up to 10,800 nautical miles, and speeds up to 1,000 knots. The sea is flat.

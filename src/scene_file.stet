@@ -70,15 +70,22 @@ pub fn parse(text: Str) -> Scene {
     every target in result.targets { result.own.range_to(target) >= 1.0 / 1852.0 }
   }
 
-  // An editor shows a lone CR as a line break, so a comment or a title mustn't run on past one.
-  unified = text.trim_prefix("\u{feff}").replace("\r\n", "\n").replace("\r", "\n")
   var draft = Draft {}
-  for index, line in unified.lines() {
+  for index, line in with_plain_line_ends(text.trim_prefix("\u{feff}")).lines() {
     draft.add_line(line.trim()) catch problem { fail Mistake.at(index + 1, problem) }
   }
 
   own = draft.own else fail Mistake.no_own_ship
   Scene { title: draft.title else "Encounter diagram", own, targets: draft.targets }
+}
+
+// An editor may show any of these as a line break, so a comment or a title mustn't run on past one.
+const other_line_ends: [Str] = ["\r\n", "\r", "\u{b}", "\u{c}", "\u{85}", "\u{2028}", "\u{2029}"]
+
+fn with_plain_line_ends(text: Str) -> Text {
+  var plain = Text(text)
+  for end in other_line_ends { plain = plain.replace(end, "\n") }
+  plain
 }
 
 type Draft { title: Text? = none, own: Vessel? = none, targets: List<Vessel> = [] }
