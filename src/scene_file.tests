@@ -84,6 +84,18 @@ test "a second vessel or a comment on a line isn't taken for part of a name" {
   expect parse("{own_line}{line}") fails Mistake.at(2, :field_in_name)
 }
 
+test "a title doesn't swallow a target that's on its line" {
+  expect parse("{own_line}title Lesson 3 target A: east 3, north 3, {motion}") fails Mistake.at(
+    2,
+    _,
+  )
+}
+
+test "a name doesn't swallow a target whose fields are miswritten" {
+  first = "target A: Bearing 10, Range 2, Heading 1, Course 2, Speed 3"
+  expect parse("{own_line}{first} target B: east 3, north 3, {motion}") fails Mistake.at(2, _)
+}
+
 test "a name may have punctuation, numbers and the words for fields" {
   name = each("Pilot: No. 1", "Ferry, heading north", "range 2", "Tug, tow 2", "A: North 1")
   expect parse("own {name}: east 0, north 0, {motion}").own.name == name
