@@ -96,6 +96,47 @@ test "a name doesn't swallow a target whose fields are miswritten" {
   expect parse("{own_line}{first} target B: east 3, north 3, {motion}") fails Mistake.at(2, _)
 }
 
+test "a vessel's line that runs into another is refused, even if it's miswritten" (vessel: Vessel) {
+  line = written("target", Vessel { ..vessel, name: "A" }).trim()
+  by_bearing = "target A: bearing 010, range .5, {motion}"
+  spellings = [line, by_bearing].flat_map(text => [
+    Text(text),
+    text.upper_ascii().replace("TARGET", "target"),
+    text.replace(",", ""),
+    text.replace(",", "").replace(":", ""),
+    text.replace(",", "°,"),
+    text.replace(", ", ";").replace(": ", " - "),
+    "target {text.trim_prefix("target ").replace(" ", "\u{a0}")}",
+    "target {text.trim_prefix("target ").replace(" ", "=")}",
+  ])
+  for spelling in spellings {
+    for gap in ["", " ", "\t", ", "] {
+      for joined in [
+        "title Lesson 3{gap}{spelling}",
+        "{spelling}{gap}title Lesson 3",
+        "{spelling}{gap}{by_bearing}",
+        "{by_bearing}{gap}{spelling}",
+      ] {
+        expect parse("{own_line}{joined}") fails Mistake.at(2, _)
+      }
+    }
+  }
+}
+
+test "a title may have punctuation, numbers and the words for fields" {
+  title = each(
+    "Lesson 3: bearing 112.5 and the doubtful band",
+    "Own ship in a stream: heading 030, course 044, speed 10",
+    "A target to the east: bearing 100, range 2, heading 300, speed 9",
+    "North, east, bearing, range, heading, course and speed, part 2",
+  )
+  expect parse("title {title}\n{own_line}").title == title
+}
+
+test "a vessel's line may be commented out" {
+  expect parse("{own_line}# target A: east 3, north 3, {motion}") == parse(own_line)
+}
+
 test "a name may have punctuation, numbers and the words for fields" {
   name = each("Pilot: No. 1", "Ferry, heading north", "range 2", "Tug, tow 2", "A: North 1")
   expect parse("own {name}: east 0, north 0, {motion}").own.name == name
