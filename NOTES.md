@@ -34,6 +34,8 @@
 - A line ends with LF, CR LF, CR or another of Unicode's line breaks: VT, FF, NEL, U+2028 or U+2029.
 - A name may have colons and commas, but not one that's followed by a field and its number, as in
   `Tern: east 2`. That's refused, since it's what two lines look like when they've run together.
+- For the same reason, a title or a name is refused if it gives numbers for five different fields,
+  whatever their case or punctuation. A comment may hold anything, so a vessel can be commented out.
 - Positions and ranges go up to 10,800 nautical miles, and speeds up to 1,000 knots. The sea is flat.
 - Both plots are centered on own ship, and have one scale, which fits every vessel and vector. Hulls
   and targets' sectors aren't to scale.

@@ -9,6 +9,7 @@ import ./scene { Knots, Miles, Scene, Vessel }
 pub type Problem =
   | unknown_line
   | second_title
+  | vessel_in_title
   | second_own_ship
   | target_before_own_ship
   | no_name
@@ -41,6 +42,7 @@ fn Problem.message(self) -> Text {
   match self {
     :unknown_line => "a line has to start with title, own, target or #"
     :second_title => "the scene already has a title"
+    :vessel_in_title => "the title has a vessel's fields in it. Give each vessel her own line"
     :second_own_ship => "the scene already has an own ship"
     :target_before_own_ship => "own ship has to come before the targets"
     :no_name => "a vessel needs a name, and a colon after it"
@@ -99,6 +101,7 @@ fn Draft.add_line(edit self, line: Str) {
   match keyword {
     "title" => {
       if @title is not none { fail Problem.second_title }
+      if has_whole_vessel(rest) { fail Problem.vessel_in_title }
       @title = rest
     }
     "own" => {
@@ -125,7 +128,7 @@ fn cut_word(text: Str) -> (Str, Str) {
 fn parse_vessel(text: Str, own: Vessel?) -> Vessel {
   (name, some(list)) = text.cut_last(':') else fail Problem.no_name
   if name.is_blank() { fail Problem.no_name }
-  if has_field(name) { fail Problem.field_in_name }
+  if has_field(name) or has_whole_vessel(name) { fail Problem.field_in_name }
   fields = parse_fields(list)
   (east, north) = fields.position(own)
   Vessel {
@@ -145,6 +148,21 @@ fn has_field(name: Str) -> Bool {
     (word, rest) = cut_word(part.trim())
     Field.from_name(word) is not none and cut_word(rest).0.to_float() is not none
   })
+}
+
+// Two for her position, and her heading, course and speed.
+const fields_per_vessel = 5
+
+// Whether text gives a number for as many fields as a vessel has, in any case and with any
+// punctuation. A title may well give a few.
+fn has_whole_vessel(text: Str) -> Bool {
+  lower = text.lower_ascii()
+  given = Field.all.count(field => lower.split_text(field.name)[1..].any(leads_to_a_digit))
+  given >= fields_per_vessel
+}
+
+fn leads_to_a_digit(text: Str) -> Bool {
+  text.bytes.first_where(byte => byte.is_letter() or byte.is_digit())?.is_digit() == true
 }
 
 type Fields { values: Map<Field, Text> }

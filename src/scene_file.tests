@@ -85,15 +85,14 @@ test "a second vessel or a comment on a line isn't taken for part of a name" {
 }
 
 test "a title doesn't swallow a target that's on its line" {
-  expect parse("{own_line}title Lesson 3 target A: east 3, north 3, {motion}") fails Mistake.at(
-    2,
-    _,
-  )
+  line = "title Lesson 3 target A: east 3, north 3, {motion}"
+  expect parse("{own_line}{line}") fails Mistake.at(2, :vessel_in_title)
 }
 
 test "a name doesn't swallow a target whose fields are miswritten" {
   first = "target A: Bearing 10, Range 2, Heading 1, Course 2, Speed 3"
-  expect parse("{own_line}{first} target B: east 3, north 3, {motion}") fails Mistake.at(2, _)
+  line = "{first} target B: east 3, north 3, {motion}"
+  expect parse("{own_line}{line}") fails Mistake.at(2, :field_in_name)
 }
 
 test "a vessel's line that runs into another is refused, even if it's miswritten" (vessel: Vessel) {
@@ -197,6 +196,7 @@ expect complaint("own A: east 0, north 0, heading 400")
 test "each message says what's wrong" {
   (problem, words) = each(
     (Problem.second_title, "already has a title"),
+    (Problem.vessel_in_title, "her own line"),
     (Problem.second_own_ship, "already has an own ship"),
     (Problem.target_before_own_ship, "has to come before the targets"),
     (Problem.no_name, "needs a name"),
