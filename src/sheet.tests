@@ -101,6 +101,21 @@ test "a vessel that's stopped has no vector" {
   expect all(shapes, "north-up/track/arrowhead").size == 1
 }
 
+test "a yacht that meets a fast ferry has a vector that can be seen" {
+  shapes = shapes_of("""
+    own Yacht: east 0, north 0, heading 030, course 035, speed 3
+    target Ferry: bearing 100, range 4, heading 290, course 290, speed 28
+    """)
+  for (panel, _) in panels {
+    head = shapes.find_where(shape => shape.path == "{panel}/track/arrowhead")
+      else panic("she has a vector")
+
+    // It ends short of her bow, so it only shows if her hull isn't drawn over it.
+    expect shapes[head].points()[0].length() < 14.0
+    expect all(shapes[head..], "{panel}/own/hull").size == 0
+  }
+}
+
 test "vectors stay inside the plot" (own: Vessel, a: Vessel, b: Vessel) {
   shapes = drawn.read(draw(scene_of(own, [a, b]), usual_margins))
   for (panel, _) in panels {
