@@ -26,6 +26,7 @@ fn expect_true_plots(sample: Sample) {
     panel.expect_sectors()
     panel.expect_lines_of_sight()
     panel.expect_vectors()
+    panel.expect_arrowheads_uncovered()
     panel.expect_scene_fills_the_plot()
     panel.expect_tags()
     panel.expect_compass()
@@ -225,6 +226,34 @@ fn Panel.expect_vectors(self) {
 
     expect all(track, "edge").map(edge => edge.corners()) == [shaft.corners(), head.corners()]
   }
+}
+
+// Wherever a vector ends, no vessel's hull and no tag is painted over the middle of its head.
+fn Panel.expect_arrowheads_uncovered(self) {
+  for index, head in @shapes {
+    if head.path != "track/arrowhead" { continue }
+    [tip, left, right] = head.corners() else panic("an arrowhead is a triangle")
+    middle = (tip + left + right) / 3.0
+    on_top = @shapes[index..].filter(later => covers(later, middle)).map(later => later.path)
+    expect on_top == []
+  }
+}
+
+// Whether a shape is a hull or a card, and the point is inside its corners.
+fn covers(shape: Shape, point: Point) -> Bool {
+  if shape.path == "tag/card" {
+    from = point - shape.place()
+    return 0.0 < from.x < shape.number("width") and 0.0 < from.y < shape.number("height")
+  }
+
+  if not shape.path.ends_with("/hull") { return false }
+  corners = shape.corners()
+  for index in 1..corners.size {
+    edge = corners[index] - corners[index - 1]
+    if edge.cross(point - corners[index - 1]) < 0.0 { return false }
+  }
+
+  true
 }
 
 // Each target's sectors fit, as does each vector, and the scale isn't much smaller than that needs.
