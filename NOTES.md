@@ -41,7 +41,8 @@
   and targets' sectors aren't to scale.
 - Vectors show the longest of a few round times, from a second to an hour, that keeps each within 60%
   of the farthest target's range. If none does, they show a second. With no targets, that range is
-  taken as a mile. A stopped vessel has no vector.
+  taken as a mile. A stopped vessel has no vector. An arrowhead is drawn over any hull, so a slow
+  vessel's still shows, though it's no longer than her vector.
 - A range that changes by less than 0.05 knots is steady.
 - Targets are numbered in the order they're listed. A name or a title that doesn't fit is cut short.
 - Tags overlap only when the plot is crowded. The table always lists every target.

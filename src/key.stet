@@ -32,6 +32,7 @@ pub fn draw(margins: Margins, width: F64) -> Html {
 
 fn entries(margins: Margins) -> List<Entry> {
   (tail, tip) = (vec2(-16.0, 10.0), vec2(16.0, -10.0))
+  arrow = symbols.vector(tip - tail)
   masthead = svg.curve(Light.masthead.sector(), 17.0)
   [
     Entry {
@@ -55,7 +56,7 @@ fn entries(margins: Margins) -> List<Entry> {
       detail: "head-on: both within {margins.head_on}°",
     },
     Entry {
-      sample: svg.group("track", tail, symbols.vector(tip - tail)),
+      sample: svg.group("track", tail, "{arrow.shaft}{arrow.head}"),
       name: "Ground track",
       detail: "course and speed over ground",
     },

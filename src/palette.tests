@@ -89,8 +89,10 @@ test "nothing is hidden by what's drawn over it" {
     expect all(shapes[..last_under], over).is_empty()
   }
 
-  for parts in drawn.groups(shapes, "track") {
-    expect parts.map(class_of) == ["edge", "edge", "shaft", "arrowhead"]
+  tracks = drawn.groups(shapes, "track")
+  for index, parts in tracks {
+    expect parts.map(class_of)
+      == ["edge", if index < tracks.size / 2 { "shaft" } else { "arrowhead" }]
   }
 
   // Own ship's sectors cover the plot, so the rings have to show through them.

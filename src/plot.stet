@@ -21,7 +21,8 @@ const target_fan_radius = 38.0
 const target_band_radius = 52.0
 const hull_radius = 15.0
 
-// Draws in layers, so that no vessel's sectors hide another's hull.
+// Draws in layers, so that no vessel's sectors hide another's hull. A vector's shaft goes
+// under the hulls, to leave each bow clear. Its head goes over them, or a short one wouldn't show.
 pub fn Plot.draw(self, situation: Scene, sightings: [Sighting]) -> Html {
   own = situation.own
   var picture: Html = "<circle r='{plot_radius}' fill='{palette.sea}'/>\n"
@@ -32,13 +33,14 @@ pub fn Plot.draw(self, situation: Scene, sightings: [Sighting]) -> Html {
   fan = @target_fan()
   for target in situation.targets { picture.add(@aboard("target", target, fan)) }
   for target in situation.targets { picture.add(@line_of_sight(target)) }
-  for vessel in situation.vessels() { picture.add(@track(vessel)) }
+  for vessel in situation.vessels() { picture.add(@track(vessel, @arrow(vessel).shaft)) }
   for index, target in situation.targets {
     color = palette.of_label(sightings[index].label)
     picture.add(@aboard("target", target, symbols.hull(color)))
   }
 
   picture.add(@aboard("own", own, symbols.hull(palette.own_hull)))
+  for vessel in situation.vessels() { picture.add(@track(vessel, @arrow(vessel).head)) }
   picture.add(@tags(situation, sightings))
   picture
 }
@@ -66,9 +68,11 @@ fn Plot.line_of_sight(self, target: Vessel) -> Html {
 }
 
 // This isn't drawn `aboard`, because her heading has no say in where she goes.
-fn Plot.track(self, vessel: Vessel) -> Html {
-  svg.group("track", @position(vessel), symbols.vector(@motion(vessel)))
+fn Plot.track(self, vessel: Vessel, content: Html) -> Html {
+  svg.group("track", @position(vessel), content)
 }
+
+fn Plot.arrow(self, vessel: Vessel) -> symbols.Arrow { symbols.vector(@motion(vessel)) }
 
 fn Plot.motion(self, vessel: Vessel) -> Point {
   svg.point(@frame.velocity(vessel) * @scale.pixels_per_knot())

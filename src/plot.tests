@@ -201,9 +201,9 @@ fn Panel.tip_of(self, vessel: Vessel) -> Point {
 
 fn Panel.expect_vectors(self) {
   tracks = drawn.groups(@shapes, "track")
-  expect tracks.size == @vessels().size
+  expect tracks.size == 2 * @vessels().size  // all the shafts, and then all the heads
   for index, vessel in @vessels() {
-    track = tracks[index]
+    track = tracks[index] + tracks[@vessels().size + index]
     (at, wanted_tip) = (@place_of(vessel), @tip_of(vessel))
     if vessel.speed == 0.0 { expect track.is_empty() }
     if track.is_empty() {

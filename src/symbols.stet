@@ -53,17 +53,25 @@ pub fn heading_line(length: F64) -> Html {
   svg.line("heading", svg.origin, svg.polar(0, length), heading_pen)
 }
 
-// A vessel that's stopped has no vector. The dark edge keeps one clear where it crosses a sector.
-pub fn vector(tip: Point) -> Html {
-  along = tip.normalize() else return ""
+// The two parts of a vector, which a plot draws in different layers.
+pub data Arrow { shaft: Html, head: Html }
+
+// A vessel that's stopped has no vector. The dark edge keeps one clear where it crosses a sector or
+// a hull.
+pub fn vector(tip: Point) -> Arrow {
+  along = tip.normalize() else return Arrow { shaft: "", head: "" }
   head = min(tip.length(), 12.0)
   neck = tip - along * head
   barb = along.perpendicular() * (head * 0.45)
   arrowhead = "M{svg.pair(tip)} L{svg.pair(neck + barb)} L{svg.pair(neck - barb)} Z"
-  Html.join([
-    svg.line("edge", svg.origin, neck, Pen { color: palette.sea, width: 4.5 }),
-    svg.stroke("edge", arrowhead, Pen { color: palette.sea, width: 2.0 }),
-    svg.line("shaft", svg.origin, neck, Pen { color: palette.track, width: 2.5 }),
-    svg.fill("arrowhead", arrowhead, palette.track),
-  ])
+  Arrow {
+    shaft: Html.join([
+      svg.line("edge", svg.origin, neck, Pen { color: palette.sea, width: 4.5 }),
+      svg.line("shaft", svg.origin, neck, Pen { color: palette.track, width: 2.5 }),
+    ]),
+    head: Html.join([
+      svg.stroke("edge", arrowhead, Pen { color: palette.sea, width: 2.0 }),
+      svg.fill("arrowhead", arrowhead, palette.track),
+    ]),
+  }
 }
