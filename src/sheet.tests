@@ -316,6 +316,12 @@ test "the title is shown, and is cut short if it doesn't fit" {
   expect drawn.words(long, "roster/row/vessel")[1] == "1. {"W".repeat(13)}…"
 }
 
+test "a title in wide letters is cut short before the edge of the page" {
+  // In bold Arial, Щ is 1.019 times as wide as the font's size.
+  title = drawn.all(shapes_of("title {"Щ".repeat(60)}\n{tideway}"), "title")[1]
+  expect title.place().x + 1.019 * title.number("font-size") * F64(title.words.char_count()) < width
+}
+
 test "each sample in the key is beside its own name, and the band is as wide as was asked" {
   shapes = drawn.read(draw(scene_file.parse(tideway), Margins { band: 20, head_on: 3 }))
   entries = drawn.groups(shapes, "key/entry")
