@@ -9,11 +9,17 @@ pub fn width(words: Str, font: Font) -> F64 {
   ems * F64(font.size)
 }
 
+// The Latin, Greek and Cyrillic letters, and the usual symbols, that are wider than a capital O.
+const wide = "MWmw%…ÆŒæœĲŴ¼½¾ΜΦΨΩωΈΉΌΎΏώЂЋЖМФЪЫфшщыюљњ—―‰™←→↔"
+const widest = "@ЉЊШЩЮ№"
+
 fn ems_of(character: Char) -> F64 {
   match character {
     ' ' | '.' | ',' | '\'' | '-' | 'I' | 'f' | 'i' | 'j' | 'l' | 't' => 0.34
-    'M' | 'W' | 'm' | 'w' | '@' | '%' | '…' => 1.0
-    'a'..='z' | '0'..='9' => 0.6
+    _ if wide.chars.has(character) => 1.0
+    _ if widest.chars.has(character) => 1.12
+    'a'..='z' | '0'..='9' => 0.62
+    '\u{2600}'..='\u{27bf}' | '\u{1f000}'..='\u{1faff}' => 1.25  // emoji
     else => max(0.78, 0.55 * F64(unicode.char_width(character)))
   }
 }
