@@ -28,6 +28,11 @@ Options is cli.Cli {
 // A diagram is only printed or saved if the whole scene was read without a mistake.
 claim before io.save_or_print(_, _) { last scene_file.parse returned _ }
 
+// A file is only replaced if it was looked at, and didn't hold the scene.
+claim before io.save_or_print(out, _) {
+  if out is some(file) { last holds(file, _) returned false }
+}
+
 claim never uses files except [
   io.reader_or_stdin,
   io.Reader.read_all,

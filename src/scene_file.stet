@@ -72,6 +72,9 @@ pub fn parse(text: Str) -> Scene {
     every target in result.targets { result.own.range_to(target) >= 1.0 / 1852.0 }
   }
 
+  // A line that's refused is never skipped: the whole scene is refused with it.
+  claim if succeeds { Draft.add_line never failed }
+
   var draft = Draft {}
   for index, line in with_plain_line_ends(text.trim_prefix("\u{feff}")).lines() {
     draft.add_line(line.trim()) catch problem { fail Mistake.at(index + 1, problem) }
