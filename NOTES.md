@@ -12,9 +12,16 @@
   `--head-on` changes it.
 - **What about a target that isn't coming closer?** The spec has four labels, and gives every target
   one. So labels go by positions and headings alone, and a vessel that's dropping astern is still
-  labelled overtaking. The table under the plots says that the range is opening.
+  labelled overtaking. The table under the plots says that the range is opening. That includes two
+  vessels that have passed, and are each in the other's stern sector. A fifth label would suit them.
 - **Is motion in own ship's frame relative to her?** No. It's still each vessel's ground track,
   turned with the rest of the scene.
+- **What if one target is far nearer than another?** One scale fits them all. A target at under
+  about a twentieth of the farthest range is partly or wholly under own ship's hull, though her
+  sectors, tag and row still show. A vessel that's very slow beside the fastest has only a speck for
+  a vector. An option to set the range would let the instructor choose.
+- **Should a comment that ends in a vessel be refused?** It isn't, so that a vessel can be commented
+  out. A target whose line has run into a comment is then left out, with no message.
 
 ## Rules that must always hold
 1. Every relative bearing is a whole number of tenths of a degree from 0 to 3599, measured clockwise
@@ -35,7 +42,7 @@
 - A name may have colons and commas, but not one that's followed by a field and its number, as in
   `Tern: east 2`. That's refused, since it's what two lines look like when they've run together.
 - For the same reason, a title or a name is refused if it gives numbers for five different fields,
-  whatever their case or punctuation. A comment may hold anything, so a vessel can be commented out.
+  whatever their case or punctuation.
 - Positions and ranges go up to 10,800 nautical miles, and speeds up to 1,000 knots. The sea is flat.
 - Both plots are centered on own ship, and have one scale, which fits every vessel and vector. Hulls
   and targets' sectors aren't to scale.
