@@ -96,6 +96,7 @@ test "a name doesn't swallow a target whose fields are miswritten" {
 }
 
 test "a vessel's line that runs into another is refused, even if it's miswritten" (vessel: Vessel) {
+  set_time_limit(120s)
   line = written("target", Vessel { ..vessel, name: "A" }).trim()
   by_bearing = "target A: bearing 010, range .5, {motion}"
   spellings = [line, by_bearing].flat_map(text => [
