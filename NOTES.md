@@ -1,27 +1,11 @@
 # Notes
 
 ## Open questions about the spec
-- **How wide is the doubtful band?** The spec says only "near 22.5 degrees abaft the beam". It's 5°
-  on each side of that line, edges included, since Annex I of the collision rules lets a light show
-  up to 5° past its sector. `--band` changes it.
-- **Whose band?** Both. A target is doubtful if she's in own ship's band, and also if own ship is in
-  hers, since then it's own ship that can't be sure whether she's overtaking.
-- **Is a target in the band "doubtful" or "overtaking"?** Doubtful, even in the half of the band
-  that's abaft the line. The table under the plots says who has to assume overtaking.
-- **How nearly ahead is head-on?** Each vessel has the other within 6° of her bow, edges included.
-  `--head-on` changes it.
-- **What about a target that isn't coming closer?** The spec has four labels, and gives every target
-  one. So labels go by positions and headings alone, and a vessel that's dropping astern is still
-  labelled overtaking. The table under the plots says that the range is opening. That includes two
-  vessels that have passed, and are each in the other's stern sector. A fifth label would suit them.
-- **Is motion in own ship's frame relative to her?** No. It's still each vessel's ground track,
-  turned with the rest of the scene.
-- **What if one target is far nearer than another?** One scale fits them all. A target at under
-  about a twentieth of the farthest range is partly or wholly under own ship's hull, though her
-  sectors, tag and row still show. A vessel that's very slow beside the fastest has only a speck for
-  a vector. An option to set the range would let the instructor choose.
-- **Should a comment that ends in a vessel be refused?** It isn't, so that a vessel can be commented
-  out. A target whose line has run into a comment is then left out, with no message.
+- **Which way does a CPA or a TCPA round when it's exactly halfway?** Up, so 3.75 minutes is 3.8. A
+  CPA of exactly 1.005 is then 1.01, which is no risk at the default limit.
+- **Should a name such as `Sloop, kind sailing` be refused?** It isn't, since it has no number and
+  was a good name before there were kinds. Only what follows the last colon gives her kind, so she's
+  a power vessel, as the sheet's table shows.
 
 ## Rules that must always hold
 1. Every relative bearing is a whole number of tenths of a degree from 0 to 3599, measured clockwise
@@ -32,26 +16,65 @@
 5. Sectors follow the heading and never the track. Motion follows the track and never the heading.
 6. Turning a scene into own ship's frame leaves every distance between vessels unchanged.
 7. A mistake in a scene is reported, and never drawn as if it were something else.
+8. A vessel that's overtaking with a risk of collision, or must assume that she is, always gives
+   way, whatever her kind.
+9. No heading or kind changes a closest approach, or whether there's a risk.
+10. No kind or limit changes a label.
+11. The tags, the sheet's table and the answer key always agree.
 
 ## Other rules
+### Labels
+- The doubtful band is 5° on each side of the line 22.5° abaft the beam, edges included, since Annex
+  I of the collision rules lets a light show up to 5° past its sector. `--band` changes it.
+- Both vessels' bands count. A target is doubtful if she's in own ship's, or own ship is in hers.
+- A target in the band is doubtful, even in the half of it that's abaft the line. The sheet's table
+  says who has to assume overtaking.
+- Head-on means that each has the other within 6° of her bow, edges included. `--head-on` changes it.
+- Labels go by positions and headings alone. A vessel that's dropping astern is still labelled
+  overtaking, as are two that have passed, and the table says that the range is opening.
 - A true bearing is rounded to the nearest tenth of a degree before anything is judged by it. A
   vessel is drawn at her exact position.
+
+### Risk, and who gives way
+- Only a closing target has a CPA and a TCPA. A range that changes by less than 0.05 knots is steady,
+  so such a target is never a risk, however near she is.
+- A risk goes by the rounded CPA and TCPA, limits included. Only a risk has a vessel that gives way.
+- Who gives way goes by the label, the two kinds and the two rounded angles. The first that fits of
+  Rules 13, 18, 12, 14, 15 and 8 decides.
+
+### Scenes
+- A vessel's kind is power, sailing, fishing or restricted, in small letters, and is given once at
+  most. She's a power vessel if it's left out.
 - A target within a metre of own ship is refused, since she has no useful bearing. Targets may be on
   top of each other.
 - A line ends with LF, CR LF, CR or another of Unicode's line breaks: VT, FF, NEL, U+2028 or U+2029.
 - A name may have colons and commas, but not one that's followed by a field and its number, as in
-  `Tern: east 2`. That's refused, since it's what two lines look like when they've run together.
+  `Tern: east 2` or `Ferry, speed 20`. That's refused, since it's what two lines look like when
+  they've run together.
 - For the same reason, a title or a name is refused if it gives numbers for five different fields,
-  whatever their case or punctuation.
+  whatever their case or punctuation. `kind` takes no number, so it doesn't count for either rule.
+- A comment may end in a vessel, so that one can be commented out. A target whose line has run into a
+  comment is then left out, with no message.
 - Positions and ranges go up to 10,800 nautical miles, and speeds up to 1,000 knots. The sea is flat.
+
+### The sheet and the answer key
 - Both plots are centered on own ship, and have one scale, which fits every vessel and vector. Hulls
-  and targets' sectors aren't to scale.
+  and targets' sectors aren't to scale. A target at under about a twentieth of the farthest range is
+  partly or wholly under own ship's hull, though her sectors, tag and row still show. A vessel that's
+  very slow beside the fastest has only a speck for a vector.
+- A vector is a ground track in both plots. In own ship's frame it's turned with the rest of the
+  scene, and isn't relative to her.
+- Only a target with a risk has a line to her closest approach. It's relative to own ship in both
+  plots, and ends at the exact place, not the rounded CPA.
+- A sailing vessel has no masthead light, even if she's own ship. The other kinds all have one.
 - Vectors show the longest of a few round times, from a second to an hour, that keeps each within 60%
   of the farthest target's range. If none does, they show a second. With no targets, that range is
   taken as a mile. A stopped vessel has no vector. An arrowhead is drawn over any hull, so a slow
   vessel's still shows, though it's no longer than her vector.
-- A range that changes by less than 0.05 knots is steady.
-- Targets are numbered in the order they're listed. A name or a title that doesn't fit is cut short.
+- Targets are numbered in the order they're listed. A name or a title that doesn't fit on the sheet
+  is cut short.
+- The control characters that the answer key turns into spaces are U+0000 to U+001F, and U+007F to
+  U+009F.
 - Tags overlap only when the plot is crowded. The table always lists every target.
 - `--out` replaces its file whole or not at all, and refuses to replace a file that holds the
   scene, even if the scene came on standard input.
