@@ -10,6 +10,9 @@ pub type Knots = F64 where 0.0 <= it <= 1000.0
 // One metre, in nautical miles. Any nearer, a target is on top of own ship and has no bearing.
 pub const least_range = 1.0 / 1852.0
 
+// In the order of Rule 18: each keeps out of the way of those that come after her.
+pub type Kind = power | sailing | fishing | restricted
+
 pub data Vessel {
   name: Text,
   east: Miles,
@@ -17,6 +20,7 @@ pub data Vessel {
   heading: Bearing,  // where her bow points
   course: Bearing,   // where she's going, over the ground
   speed: Knots,      // over the ground
+  kind: Kind = :power,
 }
 
 pub data Scene { title: Text, own: Vessel, targets: List<Vessel> }

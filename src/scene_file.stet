@@ -2,9 +2,9 @@
 //
 //     title Crossing in a tideway
 //     own Osprey: east 0, north 0, heading 045, course 060, speed 12
-//     target Tern: bearing 100, range 2.5, heading 300, course 310, speed 9
+//     target Tern: bearing 100, range 2.5, heading 300, course 310, speed 9, kind sailing
 import ./bearing { Bearing }
-import ./scene { Knots, Miles, Scene, Vessel }
+import ./scene { Kind, Knots, Miles, Scene, Vessel }
 
 pub type Problem =
   | unknown_line
@@ -25,18 +25,21 @@ pub type Problem =
 
 pub type Mistake = at(line_number: Int, Problem) | no_own_ship
 
-const an_angle = "degrees from 0 to 360, with at most one decimal"
-const a_coordinate = "nautical miles from -10800 to 10800"
+const an_angle = "one number: degrees from 0 to 360, with at most one decimal"
+const a_coordinate = "one number: nautical miles from -10800 to 10800"
 
 pub table Field | wanted: Str {
   east          | a_coordinate
   north         | a_coordinate
   bearing       | an_angle
-  range         | "nautical miles from 0 to 10800"
+  range         | "one number: nautical miles from 0 to 10800"
   heading       | an_angle
   course        | an_angle
-  speed         | "knots from 0 to 1000"
+  speed         | "one number: knots from 0 to 1000"
+  kind          | "one word: power, sailing, fishing or restricted"
 }
+
+fn Field.takes_a_number(self) -> Bool { self is not :kind }
 
 fn Problem.message(self) -> Text {
   match self {
@@ -51,7 +54,7 @@ fn Problem.message(self) -> Text {
       "\"{word}\" isn't one of {Field.all.map(field => field.name).join(", ")}"
     :repeated(field) => "{field.name} is given twice"
     :missing(field) => "{field.name} is missing"
-    :bad_value(field) => "{field.name} takes one number: {field.wanted}"
+    :bad_value(field) => "{field.name} takes {field.wanted}"
     :two_positions => "give east and north, or bearing and range, but not both"
     :own_ship_by_bearing => "own ship's position has to be given as east and north"
     :off_the_chart => "that position is over 10800 nautical miles east, west, north or south"
@@ -141,6 +144,7 @@ fn parse_vessel(text: Str, own: Vessel?) -> Vessel {
     heading: fields.angle(:heading),
     course: fields.angle(:course),
     speed: Knots.of(fields.number(:speed)) else fail Problem.bad_value(:speed),
+    kind: fields.kind(),
   }
 }
 
@@ -149,7 +153,7 @@ fn parse_vessel(text: Str, own: Vessel?) -> Vessel {
 fn has_field(name: Str) -> Bool {
   name.split_in(ascii_set(":,")).list()[1..].any(part => {
     (word, rest) = cut_word(part.trim())
-    Field.from_name(word) is not none and cut_word(rest).0.to_float() is not none
+    Field.from_name(word)?.takes_a_number() == true and cut_word(rest).0.to_float() is not none
   })
 }
 
@@ -160,7 +164,10 @@ const fields_per_vessel = 5
 // punctuation. A title may well give a few.
 fn has_whole_vessel(text: Str) -> Bool {
   lower = text.lower_ascii()
-  given = Field.all.count(field => lower.split_text(field.name)[1..].any(leads_to_a_digit))
+  given = Field.all.count(field => {
+    field.takes_a_number() and lower.split_text(field.name)[1..].any(leads_to_a_digit)
+  })
+
   given >= fields_per_vessel
 }
 
@@ -197,6 +204,11 @@ fn Fields.position(self, own: Vessel?) -> (Miles, Miles) {
   east = Miles.of(origin.east + offset.x) else fail Problem.off_the_chart
   north = Miles.of(origin.north + offset.y) else fail Problem.off_the_chart
   (east, north)
+}
+
+fn Fields.kind(self) -> Kind {
+  word = @values.get(:kind) else return :power
+  Kind.from_name(word) else fail Problem.bad_value(:kind)
 }
 
 fn Fields.value(self, field: Field) -> Text { @values.get(field) else fail Problem.missing(field) }

@@ -150,7 +150,7 @@ expect problem_with("bearing 10, range 0.000539, {motion}") == :on_top_of_own_sh
 expect problem_with("bearing 10, range 0.000541, {motion}") is none
 expect problem_with("east -10800, north 10800, heading 0, course 0, speed 1000,") is none
 
-test "no field has a default, and none may be given twice" {
+test "no number has a default, and none may be given twice" {
   position = each(["east 3", "north 4"], ["bearing 30", "range 4"])
   fields = [position[0], position[1], "heading 1", "course 2", "speed 3"]
   chosen = fields[each(0..5)]
@@ -159,9 +159,34 @@ test "no field has a default, and none may be given twice" {
   expect problem_with("{fields.join(", ")}, {chosen}") == :repeated(field)
 }
 
+test "any vessel may have a kind, anywhere among her fields" {
+  kind = each(Kind.all)
+  situation = parse("""
+    own A: east 0, north 0, {motion}, kind {kind}
+    target B: kind {kind}, bearing 10, range 1, {motion}
+    target C: east 1, north 1, {motion}
+    """)
+  expect situation.vessels().map(vessel => vessel.kind) == [kind, kind, :power]
+}
+
+expect problem_with(
+  "east 1, north 1, {motion}, kind {each("rowing", "Sailing", "", "1", "power sailing")}"
+) == :bad_value(:kind)
+
+expect problem_with("kind power, east 1, north 1, {motion}, kind power") == :repeated(:kind)
+
+expect complaint("own A: east 0, north 0, {motion}, kind rowing")
+  == "line 1: kind takes one word: power, sailing, fishing or restricted"
+
+test "the word kind doesn't make a name or a title look like a vessel" {
+  words = each("Tug, kind 2", "Sloop, kind sailing", "Kind 1 range 2 heading 3 course 4 speed 5")
+  situation = parse("title {words}\nown {words}: east 0, north 0, {motion}")
+  expect situation.title == words and situation.own.name == words and situation.own.kind == :power
+}
+
 fn written(role: Str, vessel: Vessel) -> Text {
   (heading, course) = (F64(vessel.heading) / 10.0, F64(vessel.course) / 10.0)
-  "{role} {vessel.name}: east {vessel.east}, north {vessel.north}, heading {heading}, course {course}, speed {vessel.speed}\n"
+  "{role} {vessel.name}: east {vessel.east}, north {vessel.north}, heading {heading}, course {course}, speed {vessel.speed}, kind {vessel.kind}\n"
 }
 
 test "every vessel reads back as she was written, in order" (first: Vessel, others: List<Vessel>) {
@@ -189,7 +214,7 @@ test "a bearing is true, and is taken from own ship and not from the last target
 }
 
 expect complaint("own A: hedding 1")
-  == "line 1: \"hedding\" isn't one of east, north, bearing, range, heading, course, speed"
+  == "line 1: \"hedding\" isn't one of east, north, bearing, range, heading, course, speed, kind"
 
 expect complaint("own A: east 0, north 0, heading 400")
   == "line 1: heading takes one number: degrees from 0 to 360, with at most one decimal"
