@@ -36,14 +36,14 @@ fn entries(margins: Margins) -> List<Entry> {
   masthead = svg.curve(Light.masthead.sector(), 17.0)
   [
     Entry {
-      sample: symbols.lights(15.0, opacity: 0.5),
+      sample: symbols.lights(:power, 15.0, opacity: 0.5),
       name: "Light sectors",
       detail: "placed by heading",
     },
     Entry {
       sample: svg.stroke("masthead", masthead, symbols.masthead_pen),
       name: "Masthead light",
-      detail: "over both sidelights",
+      detail: "over both sidelights, unless sailing",
     },
     Entry {
       sample: symbols.doubtful_bands(margins.band, 19.0, opacity: 0.8),

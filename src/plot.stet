@@ -6,7 +6,7 @@ import ./clutter { Clutter }
 import ./frame { Frame }
 import ./palette
 import ./scale { Scale, plot_radius }
-import ./scene { Scene, Vessel }
+import ./scene { Kind, Scene, Vessel }
 import ./sectors { Margin }
 import ./sighting { Sighting }
 import ./svg { Font, Pen, Point }
@@ -28,10 +28,13 @@ pub fn Plot.draw(self, situation: Scene, sightings: [Sighting]) -> Html {
   var picture: Html = "<circle r='{plot_radius}' fill='{palette.sea}'/>\n"
   picture.add(@range_rings())
   picture.add(@compass())
-  picture.add(@aboard("own", own, @own_fan()))
+  picture.add(@aboard("own", own, @own_fan(own.kind)))
 
-  fan = @target_fan()
-  for target in situation.targets { picture.add(@aboard("target", target, fan)) }
+  fans = Kind.all.map(kind => @target_fan(kind))
+  for target in situation.targets {
+    picture.add(@aboard("target", target, fans[Int(target.kind)]))
+  }
+
   for target in situation.targets { picture.add(@line_of_sight(target)) }
   for vessel in situation.vessels() { picture.add(@track(vessel, @arrow(vessel).shaft)) }
   for index, target in situation.targets {
@@ -45,18 +48,18 @@ pub fn Plot.draw(self, situation: Scene, sightings: [Sighting]) -> Html {
   picture
 }
 
-fn Plot.own_fan(self) -> Html {
+fn Plot.own_fan(self, kind: Kind) -> Html {
   Html.join([
-    symbols.lights(own_fan_radius, opacity: 0.13),
+    symbols.lights(kind, own_fan_radius, opacity: 0.13),
     symbols.doubtful_bands(@band, own_fan_radius, opacity: 0.33),
     symbols.heading_line(plot_radius),
   ])
 }
 
 // Her bands stand out past her lights, since they'd be too thin to see otherwise.
-fn Plot.target_fan(self) -> Html {
+fn Plot.target_fan(self, kind: Kind) -> Html {
   Html.join([
-    symbols.lights(target_fan_radius, opacity: 0.5),
+    symbols.lights(kind, target_fan_radius, opacity: 0.5),
     symbols.doubtful_bands(@band, target_band_radius, opacity: 0.8),
     symbols.heading_line(target_fan_radius + 20.0),
   ])

@@ -152,14 +152,15 @@ fn Panel.least_reach(self, vessel_index: Int) -> F64 {
   if vessel_index == 0 { 0.96 * @radius } else { 30.0 }
 }
 
-// Each vessel has just these arcs around her, in degrees clockwise from her bow.
+// Each vessel has just these arcs around her, in degrees clockwise from her bow, except that a
+// sailing vessel has no masthead light.
 fn Panel.expect_arcs(self, class: Str, arcs: [(F64, F64)], is_slice: Bool) {
-  found = @aboard(class)
-  expect found.size == @vessels().size * arcs.size
+  var found = @aboard(class).reversed()
   for index, vessel in @vessels() {
+    if class == "masthead" and vessel.kind == :sailing { continue }
     (at, bow) = (@place_of(vessel), degrees(vessel.heading))
-    for nth, (from, to) in arcs {
-      shape = found[index * arcs.size + nth]
+    for (from, to) in arcs {
+      shape = found.pop() else panic("a {class} arc is missing")
       (radius, corners) = (shape.arc_radius(), shape.corners())
       expect shape.spans(bow - @up + from, bow - @up + to)
       expect @least_reach(index) <= radius <= @radius
@@ -168,6 +169,8 @@ fn Panel.expect_arcs(self, class: Str, arcs: [(F64, F64)], is_slice: Bool) {
       expect if is_slice { corners.size == 3 and is_at(corners[2], at) } else { corners.size == 2 }
     }
   }
+
+  expect found.is_empty()
 }
 
 // Each vessel has just these lines out from her, in degrees clockwise from her bow.

@@ -52,6 +52,7 @@ pub fn scattered(seed: u64) -> Sample {
       heading: rng.below(3600),
       course: rng.below(3600),
       speed: 2.0 + 28.0 * rng.float(),
+      kind: scene.Kind.all[rng.below(4)],
     })
   }
 

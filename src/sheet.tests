@@ -59,13 +59,15 @@ test "sectors and bands follow the heading" (own: Vessel, other: Vessel, band: s
   situation = scene_of(Vessel { ..own, east: 0.0, north: 0.0 }, [target])
   shapes = drawn.read(draw(situation, Margins { ..usual_margins, band }))
   for (panel, up) in [("north-up", 0), ("bow-up", own.heading)] {
-    for (role, heading) in [("own", own.heading), ("target", target.heading)] {
-      bow = F64(heading - up) / 10.0
+    for (role, vessel) in [("own", own), ("target", target)] {
+      bow = F64(vessel.heading - up) / 10.0
       expect same_angle(direction(only(shapes, "{panel}/{role}/heading").points()[1]), bow)
       expect only(shapes, "{panel}/{role}/green").spans(bow, bow + 112.5)
       expect only(shapes, "{panel}/{role}/stern").spans(bow + 112.5, bow + 247.5)
       expect only(shapes, "{panel}/{role}/red").spans(bow - 112.5, bow)
-      expect only(shapes, "{panel}/{role}/masthead").spans(bow - 112.5, bow + 112.5)
+      mastheads = all(shapes, "{panel}/{role}/masthead")
+      expect mastheads.size == if vessel.kind == :sailing { 0 } else { 1 }
+      expect mastheads.all(arc => arc.spans(bow - 112.5, bow + 112.5))
 
       [starboard, port] = all(shapes, "{panel}/{role}/band") else panic("there are two bands")
       expect starboard.spans(bow + 112.5 - F64(band), bow + 112.5 + F64(band))

@@ -2,6 +2,7 @@
 // up.
 import markup
 import ./palette
+import ./scene { Kind }
 import ./sectors { Light, Margin }
 import ./svg { Pen, Point }
 
@@ -12,11 +13,12 @@ pub fn hull(color: Str) -> Html {
 pub const masthead_pen = Pen { color: palette.of_light(:masthead), width: 1.2 }
 
 // The sidelights and the sternlight are slices. The masthead light shines over both sidelights, so
-// it's an arc outside them.
-pub fn lights(radius: F64, opacity: F64) -> Html {
+// it's an arc outside them. A sailing vessel has none, by Rule 25.
+pub fn lights(kind: Kind, radius: F64, opacity: F64) -> Html {
   var fan: Html = ""
   for light in Light.all {
     if light is :masthead {
+      if kind is :sailing { continue }
       fan.add(svg.stroke(light.name, svg.curve(light.sector(), radius + 2.5), masthead_pen))
     } else {
       color = palette.of_light(light)
