@@ -1,5 +1,6 @@
 // The README's rules, worked out plainly. Keep this apart from the program's own functions, so that
 // no slip can be in both. Angles are in tenths of a degree.
+import vectors { Vec2, vec2 }
 import ./encounter { Margins }
 import ./scene { Vessel }
 
@@ -26,6 +27,41 @@ pub fn Meeting.label(self, margins: Margins) -> Str {
   if angles.any(is_astern) { return "overtaking" }
   reach = margins.head_on.units
   if angles.all(angle => angle <= reach or angle >= 3600 - reach) { "head-on" } else { "crossing" }
+}
+
+// Returns where a vessel is after some minutes, from where she started.
+fn run(vessel: Vessel, minutes: F64) -> Vec2<F64> {
+  course = (F64(vessel.course) / 10.0).to_radians()
+  vec2(course.sin(), course.cos()) * (vessel.speed * minutes / 60.0)
+}
+
+// Returns where the target lies from own ship after some minutes, in miles east and north.
+pub fn offset_after(own: Vessel, target: Vessel, minutes: F64) -> Vec2<F64> {
+  vec2(target.east - own.east, target.north - own.north) + run(target, minutes) - run(own, minutes)
+}
+
+// The triangle that's drawn on a plotting sheet. The angle is in radians, between her motion
+// relative to own ship and the line from her to own ship.
+data Triangle { range: F64, knots: F64, angle: F64 }
+
+fn triangle(own: Vessel, target: Vessel) -> Triangle {
+  (back, motion) = (offset_after(target, own, 0.0), run(target, 60.0) - run(own, 60.0))
+  Triangle {
+    range: back.x.hypot(back.y),
+    knots: motion.x.hypot(motion.y),
+    angle: motion.x.atan2(motion.y) - back.x.atan2(back.y),
+  }
+}
+
+pub fn is_closing(own: Vessel, target: Vessel) -> Bool {
+  plotted = triangle(own, target)
+  plotted.range > 0.0 and plotted.knots * plotted.angle.cos() > 0.05 - 1e-9
+}
+
+// Returns the miles and the minutes for a closing target, unrounded.
+pub fn closest_approach(own: Vessel, target: Vessel) -> (F64, F64) {
+  Triangle { range, knots, angle } = triangle(own, target)
+  (range * angle.sin().abs(), 60.0 * range * angle.cos() / knots)
 }
 
 pub fn written(tenths: Int) -> Text { "{(F64(tenths) / 10.0).to_fixed(1).pad_start(5, '0')}°" }

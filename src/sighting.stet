@@ -1,4 +1,5 @@
 // What own ship makes of each target.
+import ./approach { Approach }
 import ./bearing { Bearing }
 import ./encounter { Encounter, Label, Margins }
 import ./scene { Knots, Scene, Vessel }
@@ -9,13 +10,20 @@ pub type Trend = closing | steady | opening
 // would otherwise put a rate of exactly 0.05 on either side, depending on the speeds.
 const least_range_rate = 0.05 - 1e-9
 
-pub data Sighting { encounter: Encounter, label: Label, range: F64, trend: Trend }
+pub data Sighting {
+  encounter: Encounter,
+  label: Label,
+  range: F64,
+  trend: Trend,
+  approach: Approach?,  // if she's closing
+}
 
 pub fn sight(own: Vessel, target: Vessel, margins: Margins) -> Sighting {
   // Both angles are measured from a heading, and along the same line of sight.
   claim (own.heading + result.encounter.bearing) % 3600 == own.bearing_to(target)
   claim (target.heading + result.encounter.aspect + 1800) % 3600 == own.bearing_to(target)
   claim result.label == result.encounter.label(margins)
+  claim (result.approach is not none) == (result.trend == :closing)
 
   line_of_sight = own.bearing_to(target)
   meeting = Encounter {
@@ -23,11 +31,14 @@ pub fn sight(own: Vessel, target: Vessel, margins: Margins) -> Sighting {
     aspect: bearing.relative(bearing.reciprocal(line_of_sight), target.heading),
   }
 
+  range_trend = trend(own, target)
+  closest = if range_trend is :closing { approach.closest(own, target) } else { none }
   Sighting {
     encounter: meeting,
     label: meeting.label(margins),
     range: own.range_to(target),
-    trend: trend(own, target),
+    trend: range_trend,
+    approach: closest,
   }
 }
 

@@ -22,6 +22,12 @@ test "the trend goes by the tracks" (heading: Bearing) {
   expect one_mile_ahead(heading, 1800, 11.0).trend == :closing
 }
 
+test "only a closing target has a closest approach" (heading: Bearing) {
+  expect one_mile_ahead(heading, 0, 9.0).approach?.tcpa == 60.0
+  expect one_mile_ahead(heading, 0, 9.95).approach?.tcpa == 1200.0
+  expect one_mile_ahead(heading, 0, each(9.951, 10.0, 11.0)).approach is none
+}
+
 test "no course or speed changes a label" (heading: Bearing, course: Bearing, speed: Knots) {
   expect one_mile_ahead(heading, course, speed).label == one_mile_ahead(heading, 0, 0.0).label
 }
