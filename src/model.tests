@@ -2,7 +2,7 @@
 // no slip can be in both. Angles are in tenths of a degree.
 import vectors { Vec2, vec2 }
 import ./encounter { Margins }
-import ./scene { Vessel }
+import ./scene { Kind, Vessel }
 
 pub data Meeting { bearing: Int, aspect: Int }
 
@@ -27,6 +27,45 @@ pub fn Meeting.label(self, margins: Margins) -> Str {
   if angles.any(is_astern) { return "overtaking" }
   reach = margins.head_on.units
   if angles.all(angle => angle <= reach or angle >= 3600 - reach) { "head-on" } else { "crossing" }
+}
+
+// Returns who gives way if there's a risk, and the rule's number.
+pub fn Meeting.duty(self, own: Kind, target: Kind, margins: Margins) -> (Str, Int) {
+  label = @label(margins)
+  if label is "overtaking" | "doubtful" {
+    own_is_behind = is_in_band(@aspect, margins) or is_astern(@aspect)
+    target_is_behind = is_in_band(@bearing, margins) or is_astern(@bearing)
+    return (
+      if not target_is_behind { "own" } else if own_is_behind { "both" } else { "target" },
+      13,
+    )
+  }
+
+  if own != target {
+    listed: [Kind; 4] = [:power, :sailing, :fishing, :restricted]
+    earlier = listed.first_where(kind => kind == own or kind == target)
+    return (if earlier == own { "own" } else { "target" }, 18)
+  }
+
+  if own == :sailing { return ("unknown", 12) }
+  if own == :power and label == "head-on" { return ("both", 14) }
+  if own == :power and not (is_starboard(@bearing) and is_starboard(@aspect)) {
+    if is_starboard(@bearing) or (@bearing == 0 and @aspect > 1800) { return ("own", 15) }
+    if is_starboard(@aspect) or (@aspect == 0 and @bearing > 1800) { return ("target", 15) }
+  }
+
+  ("both", 8)
+}
+
+fn is_starboard(relative: Int) -> Bool { 0 < relative < 1800 }
+
+// The bow, the beams and the stern, and both sides of each edge that's made by the usual margins,
+// the least and the greatest.
+pub fn telling_angles() -> List<Int> {
+  starboard = [
+    0, 1, 60, 61, 225, 226, 899, 900, 1074, 1075, 1124, 1125, 1126, 1175, 1176, 1350, 1351, 1800,
+  ]
+  starboard.flat_map(angle => [angle, (3600 - angle) % 3600])
 }
 
 // Returns where a vessel is after some minutes, from where she started.

@@ -25,18 +25,10 @@ test "the reason fits the label" (meeting: Encounter, margins: Margins) {
   expect sentence.contains("shows") == (label == :crossing)
 }
 
-// The bow, the beams and the stern, and both sides of each edge that the margins below make.
-fn telling_angles() -> List<Bearing> {
-  starboard = [
-    0, 1, 60, 61, 225, 226, 899, 900, 1074, 1075, 1124, 1125, 1126, 1175, 1176, 1350, 1351, 1800,
-  ]
-  starboard.flat_map(angle => [bearing.normalize(angle), bearing.normalize(-angle)])
-}
-
 test "the reason names the right vessel, side and light" {
   margins = Margins { band: each(0, 5, 22.5), head_on: each(0, 6, 22.5) }
-  for relative in telling_angles() {
-    for aspect in telling_angles() {
+  for relative in model.telling_angles() {
+    for aspect in model.telling_angles() {
       expect explain(Encounter { bearing: relative, aspect }, margins)
         .starts_with(model_opening(model.Meeting { bearing: relative, aspect }, margins))
     }
