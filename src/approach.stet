@@ -11,6 +11,18 @@ pub data Approach {
   offset: Vec2<F64>,  // where she'll then lie from own ship, in miles east and north
 }
 
+pub type CpaLimit = Cpa where 0 <= it <= 20, "has to be from 0 to 20 miles"
+pub type TcpaLimit = Int where 1 <= it <= 600, "has to be from 1 to 600 minutes"
+
+pub data Limits { cpa: CpaLimit, tcpa: TcpaLimit }
+
+pub const usual_limits = Limits { cpa: 1, tcpa: 60 }
+
+// This goes by the rounded figures, so that a reader who has only those comes to the same answer.
+pub fn Approach.is_a_risk(self, limits: Limits) -> Bool {
+  @cpa <= limits.cpa and @tcpa <= Tcpa.units(limits.tcpa * 10)
+}
+
 // Floats can leave a figure that's exactly halfway, such as 3.75 minutes, a hair to either side.
 // This rounds it up however the scene is turned.
 const tie_allowance = 1e-8

@@ -2,27 +2,36 @@
 import cli
 import io
 import system
+import ./approach { CpaLimit, TcpaLimit, usual_limits }
 import ./encounter { usual_margins }
 import ./scene_file
 import ./sectors { Margin }
 import ./sheet
 
 // Draws a traffic situation as SVG, north up and in own ship's frame. SCENE, or standard input,
-// has a line for own ship and then one for each target, in nautical miles, degrees and knots:
+// has a line for own ship and then one for each target, in nautical miles, degrees and knots.
+// A vessel's kind is power (the default), sailing, fishing or restricted:
 //
 //   title Crossing in a tideway
 //   own Osprey: east 0, north 0, heading 045, course 060, speed 12
 //   target Tern: east 2, north 1.5, heading 300, course 310, speed 9
-//   target Skua: bearing 157.5, range 2, heading 020, course 030, speed 18
+//   target Skua: bearing 157.5, range 2, heading 020, course 030, speed 18, kind fishing
 data Options {
   scene: cli.FileOrDash?,
   out: cli.FileOrDash?,                     // save the diagram here, and don't print it
   band: Margin = usual_margins.band,        // the doubt on each side of 22.5 degrees abaft the beam
   head_on: Margin = usual_margins.head_on,  // how far off each bow is still nearly ahead
+  cpa: CpaLimit = usual_limits.cpa,         // a risk of collision comes this near, or nearer
+  tcpa: TcpaLimit = usual_limits.tcpa,      // and does so this soon, or sooner
 }
 
 Options is cli.Cli {
-  scene as "SCENE", out as "-o --out FILE", band as "--band DEGREES", head_on as "--head-on DEGREES"
+  scene as "SCENE",
+  out as "-o --out FILE",
+  band as "--band DEGREES",
+  head_on as "--head-on DEGREES",
+  cpa as "--cpa MILES",
+  tcpa as "--tcpa MINUTES"
 }
 
 // A diagram is only printed or saved if the whole scene was read without a mistake.
@@ -53,8 +62,9 @@ fn run(options: Options) {
     fail Failure { exit_code: 1, message: mistake.message() }
   }
 
-  diagram =
-    sheet.draw(situation, encounter.Margins { band: options.band, head_on: options.head_on })
+  margins = encounter.Margins { band: options.band, head_on: options.head_on }
+  limits = approach.Limits { cpa: options.cpa, tcpa: options.tcpa }
+  diagram = sheet.draw(situation, margins, limits)
   save(diagram, out, text) catch io.Error(e) {
     fail Failure { exit_code: 3, message: "the diagram wasn't written: {e}" }
   }

@@ -79,6 +79,25 @@ test "--head-on is 6 degrees unless it's given, and has the same limits" with sc
   })
 }
 
+test "--cpa takes hundredths of a mile up to 20, and --tcpa whole minutes up to 600"
+    with scenarios {
+  with_tool(() => {
+    for limit in ["--cpa 0", "--cpa 0.01", "--cpa 20", "--tcpa 1", "--tcpa 600"] {
+      expect run_command("in {limit}").exit_code == 0
+    }
+
+    for (option, values) in [
+      ("--cpa", "20.01 -0.01 0.005 near NaN"),
+      ("--tcpa", "0 601 -1 1.5 soon"),
+    ] {
+      for value in values.words() {
+        refused = run_command("in {option} {value}")
+        expect refused.exit_code == 2 and refused.stdout == "" and refused.stderr.contains(option)
+      }
+    }
+  })
+}
+
 test "the margins change the labels" with scenarios {
   with_tool(() => {
     write_file(
@@ -113,7 +132,7 @@ test "a damaged scene is drawn or refused" (position: u16, new_byte: u8?) {
   situation = scene_file.parse(input.utf8_lossy()) catch _ { return }
   diagram = tasks.isolated(
     limits: tasks.Limits { cpu: :total(1s) },
-    () => sheet.draw(situation, usual_margins),
+    () => sheet.draw(situation, usual_margins, usual_limits),
   )
   expect not diagram.contains("NaN")
 }

@@ -1,4 +1,5 @@
 // Reads the table of a finished diagram, row by row.
+import ./approach
 import ./drawn { Shape, all, only }
 import ./encounter { Encounter }
 import ./model
@@ -74,7 +75,8 @@ fn expect_findings(row: [Shape], own: Vessel, target: Vessel, margins: Margins) 
   // These two are set against their own models in reason.tests and sighting.tests.
   angles = Encounter { bearing: meeting.bearing, aspect: meeting.aspect }
   expect only(row, "why").words == reason.explain(angles, margins)
-  expect only(row, "trend").words == sighting.sight(own, target, margins).trend.name
+  expect only(row, "trend").words
+    == sighting.sight(own, target, margins, approach.usual_limits).trend.name
 }
 
 fn figure(row: [Shape], class: Str, unit: Str) -> F64 {

@@ -1,5 +1,6 @@
 // Scenes for the tests that measure a whole diagram.
 import random
+import ./approach { Limits, usual_limits }
 import ./bearing { Degrees }
 import ./drawn { Shape }
 import ./encounter { Margins, usual_margins }
@@ -7,9 +8,9 @@ import ./scene { Scene, Vessel }
 import ./scene_file
 import ./sheet
 
-pub data Sample { situation: Scene, margins: Margins }
+pub data Sample { situation: Scene, margins: Margins, limits: Limits = usual_limits }
 
-pub fn Sample.shapes(self) -> List<Shape> { drawn.read(sheet.draw(@situation, @margins)) }
+pub fn Sample.shapes(self) -> List<Shape> { drawn.read(sheet.draw(@situation, @margins, @limits)) }
 
 const example: [u8] = embed "../examples/tideway.txt"
 const own_line = "own A: east 0, north 0, heading 301.7, course 280, speed 8\n"
@@ -62,6 +63,7 @@ pub fn scattered(seed: u64) -> Sample {
       band: Degrees.units(rng.below(226)),
       head_on: Degrees.units(rng.below(226)),
     },
+    limits: Limits { cpa: approach.Cpa.units(rng.below(2001)), tcpa: 1 + rng.below(600) },
   }
 }
 

@@ -1,6 +1,7 @@
 // Lays out the whole SVG file.
 import markup
 import vectors { vec2 }
+import ./approach { Limits }
 import ./bearing
 import ./encounter { Margins }
 import ./frame
@@ -20,8 +21,8 @@ const inner_width = width - 2.0 * margin
 const key_top = 820.0
 const roster_top = 890.0
 
-pub fn draw(situation: Scene, margins: Margins) -> Text {
-  sightings = sighting.sight_all(situation, margins)
+pub fn draw(situation: Scene, margins: Margins, limits: Limits) -> Text {
+  sightings = sighting.sight_all(situation, margins, limits)
   fitted = scale.fit(situation)
   north_up = Plot { frame: frame.north_up(situation.own), scale: fitted, band: margins.band }
   bow_up = Plot { frame: frame.bow_up(situation.own), scale: fitted, band: margins.band }

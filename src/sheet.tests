@@ -1,3 +1,4 @@
+import ./approach { usual_limits }
 import ./drawn { Shape, all, direction, only, same_angle }
 import ./encounter { usual_margins }
 import ./samples { scene_of }
@@ -10,7 +11,9 @@ const tideway = """
   target Tern: east 4, north 5, heading 200, course 180, speed 6
   """
 
-fn shapes_of(text: Str) -> List<Shape> { drawn.read(draw(scene_file.parse(text), usual_margins)) }
+fn shapes_of(text: Str) -> List<Shape> {
+  drawn.read(draw(scene_file.parse(text), usual_margins, usual_limits))
+}
 
 // Each panel's class, and the true direction at its top in `tideway`.
 const panels: [(Str, F64); 2] = [("north-up", 0.0), ("bow-up", 90.0)]
@@ -42,7 +45,7 @@ fn hulls(shapes: [Shape], panel: Str) -> List<Shape> {
 
 test "vessels are inside both plots, and as far apart in each" (own: Vessel, a: Vessel, b: Vessel) {
   situation = scene_of(own, [a, b])
-  shapes = drawn.read(draw(situation, usual_margins))
+  shapes = drawn.read(draw(situation, usual_margins, usual_limits))
   (left, right) = (hulls(shapes, "north-up"), hulls(shapes, "bow-up"))
   expect left.size == situation.targets.size + 1 and right.size == left.size
   for i in 0..left.size {
@@ -57,7 +60,7 @@ test "vessels are inside both plots, and as far apart in each" (own: Vessel, a: 
 test "sectors and bands follow the heading" (own: Vessel, other: Vessel, band: sectors.Margin) {
   target = Vessel { ..other, east: 1.0, north: 0.0 }
   situation = scene_of(Vessel { ..own, east: 0.0, north: 0.0 }, [target])
-  shapes = drawn.read(draw(situation, Margins { ..usual_margins, band }))
+  shapes = drawn.read(draw(situation, Margins { ..usual_margins, band }, usual_limits))
   for (panel, up) in [("north-up", 0), ("bow-up", own.heading)] {
     for (role, vessel) in [("own", own), ("target", target)] {
       bow = F64(vessel.heading - up) / 10.0
@@ -119,7 +122,7 @@ test "a yacht that meets a fast ferry has a vector that can be seen" {
 }
 
 test "vectors stay inside the plot" (own: Vessel, a: Vessel, b: Vessel) {
-  shapes = drawn.read(draw(scene_of(own, [a, b]), usual_margins))
+  shapes = drawn.read(draw(scene_of(own, [a, b]), usual_margins, usual_limits))
   for (panel, _) in panels {
     middle = only(shapes, "{panel}/own/hull").origin
     for arrow in all(shapes, "{panel}/track/arrowhead") {
@@ -221,7 +224,7 @@ test "the labels match a model, all around the compass" (own: Vessel, headings: 
   }
 
   situation = scene_of(Vessel { ..own, east: 0.0, north: 0.0 }, targets)
-  shapes = drawn.read(draw(situation, usual_margins))
+  shapes = drawn.read(draw(situation, usual_margins, usual_limits))
   expected = targets.map(
     target => Text(
       model_label(
@@ -257,7 +260,8 @@ test "the table gives each vessel's figures" {
 }
 
 test "the key gives the margins that were used" {
-  shapes = drawn.read(draw(scene_file.parse(tideway), Margins { band: 2.5, head_on: 3 }))
+  shapes =
+    drawn.read(draw(scene_file.parse(tideway), Margins { band: 2.5, head_on: 3 }, usual_limits))
   details = drawn.words(shapes, "key/entry/detail")
   expect details[0] == "placed by heading" and details[4] == "course and speed over ground"
   expect details.has("22.5° ± 2.5° abaft the beam") and details.has("head-on: both within 3.0°")
@@ -325,7 +329,8 @@ test "a title in wide letters is cut short before the edge of the page" {
 }
 
 test "each sample in the key is beside its own name, and the band is as wide as was asked" {
-  shapes = drawn.read(draw(scene_file.parse(tideway), Margins { band: 20, head_on: 3 }))
+  shapes =
+    drawn.read(draw(scene_file.parse(tideway), Margins { band: 20, head_on: 3 }, usual_limits))
   entries = drawn.groups(shapes, "key/entry")
   for (name, class) in [
     ("Light sectors", "green"),

@@ -1,6 +1,7 @@
 // What own ship makes of each target.
-import ./approach { Approach }
+import ./approach { Approach, Limits }
 import ./bearing { Bearing }
+import ./duty { Duty }
 import ./encounter { Encounter, Label, Margins }
 import ./scene { Knots, Scene, Vessel }
 
@@ -16,9 +17,10 @@ pub data Sighting {
   range: F64,
   trend: Trend,
   approach: Approach?,  // if she's closing
+  duty: Duty?,          // if there's a risk of collision
 }
 
-pub fn sight(own: Vessel, target: Vessel, margins: Margins) -> Sighting {
+pub fn sight(own: Vessel, target: Vessel, margins: Margins, limits: Limits) -> Sighting {
   // Both angles are measured from a heading, and along the same line of sight.
   claim (own.heading + result.encounter.bearing) % 3600 == own.bearing_to(target)
   claim (target.heading + result.encounter.aspect + 1800) % 3600 == own.bearing_to(target)
@@ -33,23 +35,25 @@ pub fn sight(own: Vessel, target: Vessel, margins: Margins) -> Sighting {
 
   range_trend = trend(own, target)
   closest = if range_trend is :closing { approach.closest(own, target) } else { none }
+  is_a_risk = closest is some(found) and found.is_a_risk(limits)
   Sighting {
     encounter: meeting,
     label: meeting.label(margins),
     range: own.range_to(target),
     trend: range_trend,
     approach: closest,
+    duty: if is_a_risk { duty.decide(meeting, own.kind, target.kind, margins) } else { none },
   }
 }
 
 // Returns one sighting for each target, in the same order.
-pub fn sight_all(situation: Scene, margins: Margins) -> List<Sighting> {
+pub fn sight_all(situation: Scene, margins: Margins, limits: Limits) -> List<Sighting> {
   claim result.size == situation.targets.size
   claim every index, target in situation.targets {
-    identical(result[index], sight(situation.own, target, margins))
+    identical(result[index], sight(situation.own, target, margins, limits))
   }
 
-  situation.targets.map(target => sight(situation.own, target, margins))
+  situation.targets.map(target => sight(situation.own, target, margins, limits))
 }
 
 // Unlike the label, this goes by the ground tracks.
@@ -63,13 +67,14 @@ pub proof fn tracks_never_change_a_label(
   own: Vessel,
   target: Vessel,
   margins: Margins,
+  limits: Limits,
   courses: (Bearing, Bearing),
   speeds: (Knots, Knots),
 ) {
   spec other_own = Vessel { ..own, course: courses.0, speed: speeds.0 }
   spec other_target = Vessel { ..target, course: courses.1, speed: speeds.1 }
-  claim if sight(own, target, margins) returns a {
-    if sight(other_own, other_target, margins) returns b {
+  claim if sight(own, target, margins, limits) returns a {
+    if sight(other_own, other_target, margins, limits) returns b {
       a.encounter == b.encounter and a.label == b.label
     }
   }
@@ -80,11 +85,12 @@ pub proof fn headings_never_change_a_trend(
   own: Vessel,
   target: Vessel,
   margins: Margins,
+  limits: Limits,
   headings: (Bearing, Bearing),
 ) {
   spec other_own = Vessel { ..own, heading: headings.0 }
   spec other_target = Vessel { ..target, heading: headings.1 }
-  claim if sight(own, target, margins) returns a {
-    if sight(other_own, other_target, margins) returns b { a.trend == b.trend }
+  claim if sight(own, target, margins, limits) returns a {
+    if sight(other_own, other_target, margins, limits) returns b { a.trend == b.trend }
   }
 }

@@ -1,3 +1,4 @@
+import ./approach { usual_limits }
 import ./bearing { Bearing }
 import ./encounter { usual_margins }
 import ./scene { Knots }
@@ -6,7 +7,7 @@ const northbound = Vessel { name: "Own", east: 0.0, north: 0.0, heading: 0, cour
 
 fn one_mile_ahead(heading: Bearing, course: Bearing, speed: Knots) -> Sighting {
   target = Vessel { name: "Target", east: 0.0, north: 1.0, heading, course, speed }
-  sight(northbound, target, usual_margins)
+  sight(northbound, target, usual_margins, usual_limits)
 }
 
 test "reciprocal headings are head-on, and reciprocal tracks aren't" {
@@ -28,6 +29,22 @@ test "only a closing target has a closest approach" (heading: Bearing) {
   expect one_mile_ahead(heading, 0, each(9.951, 10.0, 11.0)).approach is none
 }
 
+test "there's a risk up to both limits, by the rounded figures" {
+  (east, north, cpa, tcpa, is_a_risk) = each(
+    (1.004, 2.001, 100, 60, true),
+    (1.006, 2.001, 100, 60, false),
+    (1.004, 2.004, 100, 60, false),
+    (0.004, 0.034, 0, 1, true),
+    (0.006, 0.034, 0, 1, false),
+    (0.004, 0.036, 0, 1, false),
+    (20.0, 20.0, 2000, 600, true),
+    (0.0, -0.01, 2000, 600, false),
+  )
+  slower = Vessel { ..northbound, east, north, speed: 8.0 }
+  limits = Limits { cpa: approach.Cpa.units(cpa), tcpa }
+  expect (sight(northbound, slower, usual_margins, limits).duty is not none) == is_a_risk
+}
+
 test "no course or speed changes a label" (heading: Bearing, course: Bearing, speed: Knots) {
   expect one_mile_ahead(heading, course, speed).label == one_mile_ahead(heading, 0, 0.0).label
 }
@@ -42,7 +59,7 @@ test "a range is steady below 0.05 knots, at any speed" {
       (50, :opening),
     ] {
       ahead = Vessel { ..own, north: 1.0, speed: F64(knots * 1000 + thousandths) / 1000.0 }
-      expect sight(own, ahead, usual_margins).trend == expected
+      expect sight(own, ahead, usual_margins, usual_limits).trend == expected
     }
   }
 }
@@ -60,7 +77,7 @@ test "the trend is what the range then does" (own: Vessel, other: Vessel, range:
   target = Vessel { ..other, east: 0.6 * miles, north: -0.8 * miles }
   (east, north) = (run(target).0 - run(own).0, run(target).1 - run(own).1)
   knots = ((target.east + east).hypot(target.north + north) - miles) * 1e11
-  found = sight(Vessel { ..own, east: 0.0, north: 0.0 }, target, usual_margins).trend
+  found = sight(Vessel { ..own, east: 0.0, north: 0.0 }, target, usual_margins, usual_limits).trend
   match found {
     :closing => expect knots < -0.049
     :steady => expect knots.abs() < 0.051
