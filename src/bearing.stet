@@ -34,5 +34,7 @@ pub fn read(text: Str) -> Bearing? {
   if 0 <= tenths <= full_turn { normalize(tenths) } else { none }
 }
 
-// Writes three figures and a tenth, as in 045.0°.
-pub fn show(bearing: Bearing) -> Text { "{(bearing / 10).zero_pad(3)}.{bearing % 10}°" }
+// Writes three figures and a tenth, as in 045.0.
+pub fn figure(bearing: Bearing) -> Text { "{(bearing / 10).zero_pad(3)}.{bearing % 10}" }
+
+pub fn show(bearing: Bearing) -> Text { "{figure(bearing)}°" }

@@ -1,7 +1,8 @@
-// The command, which reads a scene and prints or saves its diagram.
+// The command, which reads a scene and prints or saves its diagram or its answer key.
 import cli
 import io
 import system
+import ./answer_key
 import ./approach { CpaLimit, TcpaLimit, usual_limits }
 import ./encounter { usual_margins }
 import ./scene_file
@@ -18,7 +19,8 @@ import ./sheet
 //   target Skua: bearing 157.5, range 2, heading 020, course 030, speed 18, kind fishing
 data Options {
   scene: cli.FileOrDash?,
-  out: cli.FileOrDash?,                     // save the diagram here, and don't print it
+  out: cli.FileOrDash?,                     // save the output here, and don't print it
+  table: Bool,                              // give an answer key in plain text, and not the diagram
   band: Margin = usual_margins.band,        // the doubt on each side of 22.5 degrees abaft the beam
   head_on: Margin = usual_margins.head_on,  // how far off each bow is still nearly ahead
   cpa: CpaLimit = usual_limits.cpa,         // a risk of collision comes this near, or nearer
@@ -34,7 +36,7 @@ Options is cli.Cli {
   tcpa as "--tcpa MINUTES"
 }
 
-// A diagram is only printed or saved if the whole scene was read without a mistake.
+// Nothing is printed or saved unless the whole scene was read without a mistake.
 claim before io.save_or_print(_, _) { last scene_file.parse returned _ }
 
 // A file is only replaced if it was looked at, and didn't hold the scene.
@@ -64,9 +66,14 @@ fn run(options: Options) {
 
   margins = encounter.Margins { band: options.band, head_on: options.head_on }
   limits = approach.Limits { cpa: options.cpa, tcpa: options.tcpa }
-  diagram = sheet.draw(situation, margins, limits)
-  save(diagram, out, text) catch io.Error(e) {
-    fail Failure { exit_code: 3, message: "the diagram wasn't written: {e}" }
+  (what, output) = if options.table {
+    ("answer key", answer_key.write(situation, margins, limits))
+  } else {
+    ("diagram", sheet.draw(situation, margins, limits))
+  }
+
+  save(output, out, text) catch io.Error(e) {
+    fail Failure { exit_code: 3, message: "the {what} wasn't written: {e}" }
   }
 }
 
@@ -75,12 +82,12 @@ fn read_scene(source: Path?) -> Text {
     else fail Failure { exit_code: 1, message: "the scene isn't UTF-8 text" }
 }
 
-fn save(diagram: Str, out: Path?, scene_text: Str) {
+fn save(output: Str, out: Path?, scene_text: Str) {
   if out is some(target) and holds(target, scene_text) {
     fail Failure { exit_code: 2, message: "--out would overwrite the scene" }
   }
 
-  io.save_or_print(out, add => add(diagram))
+  io.save_or_print(out, add => add(output))
 }
 
 // This goes by what's in the file, since a scene on standard input has no name to compare.

@@ -136,3 +136,155 @@ test "a damaged scene is drawn or refused" (position: u16, new_byte: u8?) {
   )
   expect not diagram.contains("NaN")
 }
+
+// Checks all that --table prints. `rows` has " | " for each tab.
+fn expect_key(options: Str, scene: Str, rows: Str) {
+  header = "no | name | range | trend | relative | aspect | label | cpa | tcpa | gives-way | rule"
+  stdout = "{header}\n{rows}".trim().replace(" | ", "\t") + "\n"
+  with_tool(() => {
+    write_file("scene.txt", scene)
+    expect run_command("--table {options} scene.txt") == CommandResult { stdout }
+    expect run_command("--table {options}", input: scene) == CommandResult { stdout }
+  })
+}
+
+test "the answer key for one of each meeting" with scenarios {
+  scene = """
+    title One of each
+    own Osprey: east 0, north 0, heading 000, course 000, speed 10
+    target Tern: bearing 000, range 4, heading 180, course 180, speed 10
+    target Gannet: east 3, north 3, heading 270, course 270, speed 10
+    target Fulmar: east -2, north 2, heading 090, course 090, speed 10
+    target Petrel: bearing 180, range 2, heading 000, course 000, speed 16
+    target Puffin: east 0.5, north 2, heading 000, course 000, speed 6
+    target Passed: east -0.5, north -2, heading 180, course 180, speed 10
+    target Consort: bearing 090, range 0.05, heading 000, course 000, speed 10
+    """
+  rows = """
+    1 | Tern | 4.00 | closing | 000.0 | 000.0 | head-on | 0.00 | 12.0 | both | 14
+    2 | Gannet | 4.24 | closing | 045.0 | 315.0 | crossing | 0.00 | 18.0 | own | 15
+    3 | Fulmar | 2.83 | closing | 315.0 | 045.0 | crossing | 0.00 | 12.0 | target | 15
+    4 | Petrel | 2.00 | closing | 180.0 | 000.0 | overtaking | 0.00 | 20.0 | target | 13
+    5 | Puffin | 2.06 | closing | 014.0 | 194.0 | overtaking | 0.50 | 30.0 | own | 13
+    6 | Passed | 2.06 | opening | 194.0 | 194.0 | overtaking | - | - | - | -
+    7 | Consort | 0.050 | steady | 090.0 | 270.0 | crossing | - | - | - | -
+    """
+  expect_key("", scene, rows)
+}
+
+test "the answer key for the edges of the limits, and sides that are in doubt" with scenarios {
+  scene = """
+    own Osprey: east 0, north 0, heading 000, course 000, speed 10
+    target On the limit: east -1.004, north 5, heading 180, course 180, speed 10
+    target Wide: east -1.006, north 5, heading 180, course 180, speed 10
+    target Green: east 0.8, north 5, heading 180, course 180, speed 10
+    target Red ahead: bearing 000, range 1, heading 270, course 270, speed 5
+    target Green ahead: bearing 000, range 1, heading 090, course 090, speed 5
+    target Bow on: bearing 315, range 1, heading 135, course 135, speed 10
+    target An hour: bearing 000, range 2.001, heading 000, course 000, speed 8
+    target Later: bearing 000, range 2.004, heading 000, course 000, speed 8
+    """
+  rows = """
+    1 | On the limit | 5.10 | closing | 348.6 | 348.6 | crossing | 1.00 | 15.0 | both | 8
+    2 | Wide | 5.10 | closing | 348.6 | 348.6 | crossing | 1.01 | 15.0 | - | -
+    3 | Green | 5.06 | closing | 009.1 | 009.1 | crossing | 0.80 | 15.0 | both | 8
+    4 | Red ahead | 1.00 | closing | 000.0 | 270.0 | crossing | 0.45 | 4.8 | own | 15
+    5 | Green ahead | 1.00 | closing | 000.0 | 090.0 | crossing | 0.45 | 4.8 | target | 15
+    6 | Bow on | 1.00 | closing | 315.0 | 000.0 | crossing | 0.38 | 3.0 | target | 15
+    7 | An hour | 2.00 | closing | 000.0 | 180.0 | overtaking | 0.00 | 60.0 | own | 13
+    8 | Later | 2.00 | closing | 000.0 | 180.0 | overtaking | 0.00 | 60.1 | - | -
+    """
+  expect_key("", scene, rows)
+}
+
+test "the answer key for different kinds" with scenarios {
+  scene = """
+    own Osprey: east 0, north 0, heading 000, course 000, speed 10, kind sailing
+    target Coaster: east 3, north 3, heading 270, course 270, speed 10, kind power
+    target Ferry: bearing 000, range 4, heading 180, course 180, speed 20
+    target Trawler: east -1, north 2.5, heading 090, course 090, speed 4, kind fishing
+    target Sloop: east 1, north 2, heading 270, course 270, speed 5, kind sailing
+    target Barge: bearing 000, range 1, heading 000, course 000, speed 4
+    target Cable ship: kind restricted, bearing 180, range 1, heading 000, course 000, speed 12
+    """
+  rows = """
+    1 | Coaster | 4.24 | closing | 045.0 | 315.0 | crossing | 0.00 | 18.0 | target | 18
+    2 | Ferry | 4.00 | closing | 000.0 | 000.0 | head-on | 0.00 | 8.0 | target | 18
+    3 | Trawler | 2.69 | closing | 338.2 | 068.2 | crossing | 0.00 | 15.0 | own | 18
+    4 | Sloop | 2.24 | closing | 026.6 | 296.6 | crossing | 0.00 | 12.0 | unknown | 12
+    5 | Barge | 1.00 | closing | 000.0 | 180.0 | overtaking | 0.00 | 10.0 | own | 13
+    6 | Cable ship | 1.00 | closing | 180.0 | 000.0 | overtaking | 0.00 | 30.0 | target | 13
+    """
+  expect_key("", scene, rows)
+}
+
+test "the answer key for overtaking, whatever the kinds" with scenarios {
+  scene = """
+    own Seiner: east 5, north -2, heading 000, course 000, speed 6, kind fishing
+    target Skua: bearing 107.5, range 1, heading 330, course 330, speed 9.5, kind restricted
+    target Shag: bearing 107.4, range 1, heading 330, course 330, speed 9.5, kind restricted
+    target Auk: bearing 300, range 1, heading 010, course 020, speed 4
+    target Drifter: bearing 000, range 2, heading 180, course 180, speed 4, kind fishing
+    target Backing: bearing 180, range 0.5, heading 180, course 000, speed 8
+    """
+  rows = """
+    1 | Skua | 1.00 | closing | 107.5 | 317.5 | doubtful | 0.13 | 11.3 | target | 13
+    2 | Shag | 1.00 | closing | 107.4 | 317.4 | crossing | 0.13 | 11.3 | own | 18
+    3 | Auk | 1.00 | closing | 300.0 | 110.0 | doubtful | 0.48 | 20.1 | own | 13
+    4 | Drifter | 2.00 | closing | 000.0 | 000.0 | head-on | 0.00 | 12.0 | both | 8
+    5 | Backing | 0.50 | closing | 180.0 | 180.0 | overtaking | 0.00 | 15.0 | both | 13
+    """
+  expect_key("", scene, rows)
+}
+
+test "the answer key for other margins and limits, and vessels that are set sideways"
+    with scenarios {
+  scene = """
+    own Osprey: east 0, north 0, heading 000, course 020, speed 10
+    target Skua: bearing 104, range 1, heading 335, course 343, speed 12
+    target Slow\tboat: bearing 020, range 3, heading 020, course 020, speed 5
+    target Set down: bearing 020, range 3, heading 180, course 200, speed 8
+    target Tern: bearing 000, range 3, heading 180, course 180, speed 8
+    """
+  rows = """
+    1 | Skua | 1.00 | closing | 104.0 | 309.0 | doubtful | 0.05 | 8.3 | target | 13
+    2 | Slow boat | 3.00 | closing | 020.0 | 180.0 | overtaking | 0.00 | 36.0 | - | -
+    3 | Set down | 3.00 | closing | 020.0 | 020.0 | crossing | 0.00 | 10.0 | both | 8
+    4 | Tern | 3.00 | closing | 000.0 | 000.0 | head-on | 0.58 | 10.0 | - | -
+    """
+  expect_key("--band 10 --cpa 0.25 --tcpa 30", scene, rows)
+}
+
+test "the answer key for no targets is just its header" with scenarios {
+  expect_key("", "own Osprey: east 0, north 0, heading 000, course 000, speed 10\n", "")
+}
+
+test "no answer key is given for a wrong kind or a wrong limit" with scenarios {
+  with_tool(() => {
+    own = "own Osprey: east 0, north 0, heading 000, course 000, speed 10\n"
+    rower = "target Tern: bearing 000, range 4, heading 180, course 180, speed 10, kind rowing\n"
+    expect run_command("--table", input: own + rower)
+      == refusal(1, "line 2: kind takes one word: power, sailing, fishing or restricted")
+
+    refused = run_command("--table --cpa 20.01", input: own)
+    expect refused.exit_code == 2 and refused.stdout == "" and refused.stderr.contains("--cpa")
+  })
+}
+
+test "an answer key is saved with the same care as a diagram" with scenarios {
+  with_tool(() => {
+    expect run_command("--table {each("in", "-")} -o ./in", input: tideway)
+      == refusal(2, "--out would overwrite the scene")
+    expect run_command("--table -o old.svg", input: "own A: east 0").exit_code == 1
+    expect run_command("--table in -o no/x")
+      == refusal(3, "the answer key wasn't written: \"no/x\": no such file or folder")
+    expect read_file("old.svg") == "old" and read_file("in") == tideway
+
+    expect run_command("--table in -o old.svg") == CommandResult {}
+    expect read_file("old.svg") == run_command("--table in").stdout
+  })
+}
+
+test "whatever fails, the saved answer key is the old file or the new one" with scenarios {
+  with_tool(() => check_all_or_nothing("--table in -o old.svg"))
+}

@@ -66,7 +66,7 @@ fn motion(name: Str, vessel: Vessel) -> Html {
 
 fn findings(seen: Sighting, margins: Margins) -> Html {
   Html.join([
-    cell(:range, "{seen.range.to_fixed(if seen.range < 0.1 { 3 } else { 2 })} NM"),
+    cell(:range, "{seen.range_figure()} NM"),
     cell(:trend, seen.trend.name),
     cell(:relative, bearing.show(seen.encounter.bearing)),
     cell(:aspect, bearing.show(seen.encounter.aspect)),

@@ -20,6 +20,11 @@ pub data Sighting {
   duty: Duty?,          // if there's a risk of collision
 }
 
+// In nautical miles.
+pub fn Sighting.range_figure(self) -> Text {
+  @range.to_fixed(if @range < 0.1 { 3 } else { 2 })
+}
+
 pub fn sight(own: Vessel, target: Vessel, margins: Margins, limits: Limits) -> Sighting {
   // Both angles are measured from a heading, and along the same line of sight.
   claim (own.heading + result.encounter.bearing) % 3600 == own.bearing_to(target)
