@@ -1,6 +1,7 @@
 // The README's rules, worked out plainly. Keep this apart from the program's own functions, so that
 // no slip can be in both. Angles are in tenths of a degree.
 import vectors { Vec2, vec2 }
+import ./approach { Limits }
 import ./encounter { Margins }
 import ./scene { Kind, Vessel }
 
@@ -101,6 +102,19 @@ pub fn is_closing(own: Vessel, target: Vessel) -> Bool {
 pub fn closest_approach(own: Vessel, target: Vessel) -> (F64, F64) {
   Triangle { range, knots, angle } = triangle(own, target)
   (range * angle.sin().abs(), 60.0 * range * angle.cos() / knots)
+}
+
+// Returns who gives way and the rule's number, if there's a risk of collision.
+pub fn duty(own: Vessel, target: Vessel, margins: Margins, limits: Limits) -> (Str, Int)? {
+  if not is_closing(own, target) { return none }
+
+  // Each figure rounds to its limit until it's half a step over.
+  (miles, minutes) = closest_approach(own, target)
+  if miles > F64(limits.cpa) + 0.005 - 1e-8 or minutes > F64(limits.tcpa) + 0.05 - 1e-8 {
+    return none
+  }
+
+  meeting(own, target).duty(own.kind, target.kind, margins)
 }
 
 pub fn written(tenths: Int) -> Text { "{(F64(tenths) / 10.0).to_fixed(1).pad_start(5, '0')}°" }

@@ -12,6 +12,7 @@ pub const own_hull = "#ffffff"
 pub const sight = "#c5d3e3"
 pub const track = "#4cc9ff"
 pub const band = "#ffc233"
+pub const risk = "#ff6bf0"
 
 pub table of_light(light: Light) -> Str {
   :masthead or :stern => "#f2f5fa"

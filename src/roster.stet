@@ -10,21 +10,27 @@ import ./scene { Scene, Vessel }
 import ./sighting { Sighting }
 import ./svg { Anchor, Font, Pen }
 
-const row_height = 30.0
+const row_height = 50.0
 const widest_name = 220.0
 const font = Font { color: palette.ink, size: 14 }
 
-table Column | title: Str     | x: F64 | anchor: Anchor {
-  vessel     | "Vessel"       | 0.0    | :start
-  heading    | "Heading"      | 285.0  | :end
-  course     | "Course"       | 355.0  | :end
-  speed      | "Speed"        | 430.0  | :end
-  range      | "Range"        | 530.0  | :end
-  trend      | ""             | 538.0  | :start
-  relative   | "Rel. bearing" | 690.0  | :end
-  aspect     | "Aspect"       | 760.0  | :end
-  label      | "Label"        | 832.0  | :middle
-  why        | "Why"          | 900.0  | :start
+// A row has two lines, since there's only room for the reason under the label that it explains.
+table Column | title: Str     | x: F64 | y: F64 | anchor: Anchor {
+  vessel     | "Vessel"       | 0.0    | 0.0    | :start
+  kind       | "Kind"         | 230.0  | 0.0    | :start
+  heading    | "Heading"      | 372.0  | 0.0    | :end
+  course     | "Course"       | 438.0  | 0.0    | :end
+  speed      | "Speed"        | 516.0  | 0.0    | :end
+  range      | "Range"        | 620.0  | 0.0    | :end
+  trend      | ""             | 628.0  | 0.0    | :start
+  relative   | "Rel. bearing" | 765.0  | 0.0    | :end
+  aspect     | "Aspect"       | 835.0  | 0.0    | :end
+  label      | "Label"        | 906.0  | 0.0    | :middle
+  cpa        | "CPA"          | 1060.0 | 0.0    | :end
+  tcpa       | "TCPA"         | 1185.0 | 0.0    | :end
+  gives_way  | "Gives way"    | 1260.0 | 0.0    | :middle
+  rule       | "Rule"         | 1355.0 | 0.0    | :end
+  why        | "Why"          | 860.0  | 21.0   | :start
 }
 
 pub fn height(situation: Scene) -> F64 { F64(situation.targets.size + 2) * row_height }
@@ -37,10 +43,10 @@ pub fn draw(situation: Scene, sightings: [Sighting], margins: Margins, width: F6
     rows.push("{motion("{index + 1}. {target.name}", target)}{findings(sightings[index], margins)}")
   }
 
-  rule = svg.line("rule", vec2(0.0, 10.0), vec2(width, 10.0), Pen { color: palette.rule })
+  divider = svg.line("divider", vec2(0.0, 29.0), vec2(width, 29.0), Pen { color: palette.rule })
   var listing: Html = ""
   for index, row in rows {
-    listing.add(svg.group("row", vec2(0.0, F64(index) * row_height + 20.0), "{row}{rule}"))
+    listing.add(svg.group("row", vec2(0.0, F64(index) * row_height + 20.0), "{row}{divider}"))
   }
 
   listing
@@ -50,7 +56,7 @@ fn titles() -> Html {
   bold = Font { ..font, color: palette.faint_ink, weight: :bold }
   Html.join(
     Column.all.map(
-      column => svg.text("title", vec2(column.x, 0.0), column.title, bold, column.anchor)
+      column => svg.text("title", vec2(column.x, column.y), column.title, bold, column.anchor)
     )
   )
 }
@@ -58,6 +64,7 @@ fn titles() -> Html {
 fn motion(name: Str, vessel: Vessel) -> Html {
   Html.join([
     cell(:vessel, lettering.fit(name, font, widest_name)),
+    cell(:kind, vessel.kind.name),
     cell(:heading, bearing.show(vessel.heading)),
     cell(:course, bearing.show(vessel.course)),
     cell(:speed, "{vessel.speed.to_fixed(1)} kn"),
@@ -70,12 +77,25 @@ fn findings(seen: Sighting, margins: Margins) -> Html {
     cell(:trend, seen.trend.name),
     cell(:relative, bearing.show(seen.encounter.bearing)),
     cell(:aspect, bearing.show(seen.encounter.aspect)),
-    svg.card(vec2(Column.label.x - 46.0, -16.0), vec2(92.0, 22.0), palette.of_label(seen.label)),
+    card(:label, palette.of_label(seen.label)),
     cell(:label, seen.label.text),
+    cell(:cpa, seen.approach.map(closest => "{closest.cpa} NM") else "-"),
+    cell(:tcpa, seen.approach.map(closest => "{closest.tcpa} min") else "-"),
+    if seen.duty is none {
+      ""
+    } else {
+      svg.group("risk", svg.origin, card(:gives_way, palette.risk))
+    },
+    cell(:gives_way, seen.duty?.gives_way.name else "-"),
+    cell(:rule, seen.duty?.rule.text() else "-"),
     cell(:why, reason.explain(seen.encounter, margins)),
   ])
 }
 
+fn card(column: Column, color: Str) -> Html {
+  svg.card(vec2(column.x - 46.0, -16.0), vec2(92.0, 22.0), color)
+}
+
 fn cell(column: Column, words: Str) -> Html {
-  svg.text(column.name, vec2(column.x, 0.0), words, font, column.anchor)
+  svg.text(column.name, vec2(column.x, column.y), words, font, column.anchor)
 }

@@ -1,5 +1,5 @@
 // Reads the table of a finished diagram, row by row.
-import ./approach
+import ./approach { Limits }
 import ./drawn { Shape, all, only }
 import ./encounter { Encounter }
 import ./model
@@ -14,8 +14,17 @@ test "the table is true to scattered vessels" (seed: u64) {
   expect_true_table(samples.scattered(seed))
 }
 
-test "the table is true to any vessels" (own: Vessel, targets: List<Vessel>, margins: Margins) {
-  expect_true_table(Sample { situation: samples.scene_of(own, targets.first_items(4)), margins })
+test "the table is true to any vessels" (
+  own: Vessel,
+  targets: List<Vessel>,
+  margins: Margins,
+  limits: Limits,
+) {
+  expect_true_table(Sample {
+    situation: samples.scene_of(own, targets.first_items(4)),
+    margins,
+    limits,
+  })
 }
 
 test "the reasons go by the margins that the labels do" {
@@ -30,12 +39,16 @@ test "the reasons go by the margins that the labels do" {
   expect_true_table(Sample { situation, margins })
 }
 
-test "no cell runs into the next" {
-  shapes = samples.named(each(samples.Name.all)).shapes()
-  for row in drawn.groups(shapes, "roster/row") {
-    spans = row.filter(shape => shape.words != "").map(cell => cell.text_span())
-    for index in 1..spans.size { expect spans[index - 1].1 < spans[index].0 }
-  }
+test "no cell runs into the next, even with the longest figures and each reason" {
+  shapes = samples.named(:barely_closing).shapes()
+  expect drawn.words(shapes, "roster/row/tcpa")[0].size == "36656415.5 min".size
+  expect drawn.words(shapes, "roster/row/cpa")[1].size == "30000.00 NM".size
+  expect_nothing_overlaps(drawn.groups(shapes, "roster/row"), only(shapes, "svg"))
+
+  (relative, aspect) = (each(0, 450, 1100, 1800, 3150), each(0, 450, 1100, 1800, 3150))
+  why = reason.explain(Encounter { bearing: relative, aspect }, encounter.usual_margins)
+  expect all(shapes, "roster/row/why")[0].place().x + lettering.width(why, font)
+    < only(shapes, "svg").number("width")
 }
 
 fn expect_true_table(sample: Sample) {
@@ -44,6 +57,7 @@ fn expect_true_table(sample: Sample) {
   rows = drawn.groups(shapes, "roster/row")
   expect rows.size == targets.size + 2
   expect_layout(rows)
+  expect_nothing_overlaps(rows, only(shapes, "svg"))
   expect_motion(rows[1], own)
   expect only(rows[1], "label").words == "own ship"
   for index, target in targets {
@@ -51,6 +65,7 @@ fn expect_true_table(sample: Sample) {
     expect only(row, "vessel").words.starts_with("{index + 1}. ")
     expect_motion(row, target)
     expect_findings(row, own, target, sample.margins)
+    expect_risk(row, own, target, sample)
     expect only(row, "card").holds(only(row, "label"))
     expect only(row, "card").tag.get("fill")
       == all(shapes, "north-up/target/hull")[index].tag.get("fill")
@@ -58,6 +73,7 @@ fn expect_true_table(sample: Sample) {
 }
 
 fn expect_motion(row: [Shape], vessel: Vessel) {
+  expect only(row, "kind").words == vessel.kind.name
   expect only(row, "heading").words == model.written(vessel.heading)
   expect only(row, "course").words == model.written(vessel.course)
   expect (figure(row, "speed", " kn") - vessel.speed).abs() < 0.0501
@@ -79,12 +95,31 @@ fn expect_findings(row: [Shape], own: Vessel, target: Vessel, margins: Margins) 
     == sighting.sight(own, target, margins, approach.usual_limits).trend.name
 }
 
+fn expect_risk(row: [Shape], own: Vessel, target: Vessel, sample: Sample) {
+  if model.is_closing(own, target) {
+    (miles, minutes) = model.closest_approach(own, target)
+    expect (figure(row, "cpa", " NM") - miles).abs() < 0.005001
+    expect (figure(row, "tcpa", " min") - minutes).abs() < 0.0501
+  } else {
+    expect only(row, "cpa").words == "-" and only(row, "tcpa").words == "-"
+  }
+
+  (gives_way, rule) = (only(row, "gives_way"), only(row, "rule"))
+  if model.duty(own, target, sample.margins, sample.limits) is some((party, number)) {
+    expect gives_way.words == party and rule.words == "{number}"
+    expect only(row, "risk/card").holds(gives_way)
+  } else {
+    expect gives_way.words == "-" and rule.words == "-" and all(row, "risk/card").is_empty()
+  }
+}
+
 fn figure(row: [Shape], class: Str, unit: Str) -> F64 {
   only(row, class).words.strip_suffix(unit)?.to_float() else panic("{class} isn't a figure")
 }
 
 const column_titles: [(Str, Str)] = [
   ("vessel", "Vessel"),
+  ("kind", "Kind"),
   ("heading", "Heading"),
   ("course", "Course"),
   ("speed", "Speed"),
@@ -92,6 +127,10 @@ const column_titles: [(Str, Str)] = [
   ("relative", "Rel. bearing"),
   ("aspect", "Aspect"),
   ("label", "Label"),
+  ("cpa", "CPA"),
+  ("tcpa", "TCPA"),
+  ("gives_way", "Gives way"),
+  ("rule", "Rule"),
   ("why", "Why"),
 ]
 
@@ -106,5 +145,55 @@ fn expect_layout(rows: [List<Shape>]) {
       expect cell.place().y >= above + cell.number("font-size")
       above = cell.place().y
     }
+  }
+}
+
+data Area { left: F64, right: F64, top: F64, bottom: F64 }
+
+// Text is taken to be as wide as `lettering` says, which is tested against a real font.
+fn area_of(shape: Shape) -> Area {
+  at = shape.place()
+  if shape.tag.name == "rect" {
+    return Area {
+      left: at.x,
+      right: at.x + shape.number("width"),
+      top: at.y,
+      bottom: at.y + shape.number("height"),
+    }
+  }
+
+  size = shape.number("font-size")
+  width = lettering.width(shape.words, font) * size / F64(font.size)
+  left = at.x - match shape.tag.get("text-anchor") else "start" {
+    "end" => width
+    "middle" => width / 2.0
+    else => 0.0
+  }
+
+  Area { left, right: left + width, top: at.y - 0.9 * size, bottom: at.y + 0.25 * size }
+}
+
+// Each cell is on the page, between its row's dividers, and clear of the others. A card is checked
+// in place of the word that's on it.
+fn expect_nothing_overlaps(rows: [List<Shape>], page: Shape) {
+  var top = 0.0
+  for row in rows {
+    cards = row.filter(shape => shape.tag.name == "rect")
+    words = row.filter(shape => shape.words != "" and not cards.any(card => card.holds(shape)))
+    areas = (cards + words).map(area_of)
+    bottom = only(row, "divider").corners()[0].y
+    expect bottom < page.number("height")
+    for index, area in areas {
+      expect 0.0 < area.left and area.right < page.number("width")
+      expect top < area.top and area.bottom < bottom
+      expect areas[..index].all(other => {
+        other.right < area.left
+          or area.right < other.left
+          or other.bottom < area.top
+          or area.bottom < other.top
+      })
+    }
+
+    top = bottom
   }
 }

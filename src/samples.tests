@@ -15,7 +15,15 @@ pub fn Sample.shapes(self) -> List<Shape> { drawn.read(sheet.draw(@situation, @m
 const example: [u8] = embed "../examples/tideway.txt"
 const own_line = "own A: east 0, north 0, heading 301.7, course 280, speed 8\n"
 
-pub type Name = tideway | alone | all_stopped | near_and_fast | far_apart | on_top_of_each_other
+pub type Name =
+  | tideway
+  | alone
+  | all_stopped
+  | near_and_fast
+  | far_apart
+  | on_top_of_each_other
+  | barely_closing
+  | every_duty
 
 pub fn named(name: Name) -> Sample {
   text = match name {
@@ -30,6 +38,18 @@ pub fn named(name: Name) -> Sample {
     :on_top_of_each_other => own_line
       + "target B: east 1, north 2, heading 10, course 20, speed 30\n"
       + "target B: east 1, north 2, heading 200, course 20, speed 5"
+    :barely_closing =>
+      "own {"W".repeat(40)}: east -10800, north -10800, heading 0, course 45, speed 1000\n"
+        + "target {"W".repeat(40)}: east 10800, north 10800, heading 0, course 45, speed 999.95, kind restricted\n"
+        + "target C: east 10800, north 10800, heading 100, course 44.9, speed 999.95"
+    :every_duty => """
+      own Osprey: east 0, north 0, heading 040, course 040, speed 10, kind sailing
+      target Coaster: bearing 085, range 4, heading 310, course 310, speed 10
+      target Trawler: bearing 010, range 3, heading 130, course 130, speed 4, kind fishing
+      target Sloop: bearing 050, range 3.5, heading 230, course 230, speed 5, kind sailing
+      target Backing: bearing 220, range 2, heading 220, course 030, speed 14
+      target Passed: bearing 290, range 3, heading 270, course 270, speed 8
+      """
   }
 
   situation = scene_file.parse(text) catch mistake { panic("{mistake.message()}") }
