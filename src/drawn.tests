@@ -53,7 +53,7 @@ fn check_nesting(diagram: Str) {
 // Any other attribute, such as `display` or `style`, could hide or move a shape without the tests
 // seeing it. So teach them about it before you add it here.
 const known_attributes = """
-  xmlns viewbox class d x y r rx width height font-family font-size font-weight text-anchor
+  xmlns viewbox class d x y cx cy r rx width height font-family font-size font-weight text-anchor
   fill fill-opacity stroke stroke-width stroke-opacity stroke-dasharray
   """
 
@@ -103,6 +103,11 @@ pub fn Shape.number(self, attribute: Str) -> F64 {
 
 // Returns where on the page a text's baseline is anchored, or a rectangle's top left corner is.
 pub fn Shape.place(self) -> Vec2<F64> { @origin + turned(vec2(@number("x"), @number("y")), @turn) }
+
+// Returns where on the page a circle's middle is.
+pub fn Shape.middle(self) -> Vec2<F64> {
+  @origin + turned(vec2(@number("cx"), @number("cy")), @turn)
+}
 
 // Returns where a text starts and ends across the page. Arial's letters average half their size.
 pub fn Shape.text_span(self) -> (F64, F64) {

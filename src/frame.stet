@@ -39,6 +39,9 @@ pub fn Frame.position(self, vessel: Vessel) -> Vec2<F64> {
   vec2(vessel.east - @east, vessel.north - @north).rotate(@rotation)
 }
 
+// Takes miles east and north of own ship, and returns miles to her right and above her.
+pub fn Frame.turn(self, offset: Vec2<F64>) -> Vec2<F64> { offset.rotate(@rotation) }
+
 // Returns a vessel's motion over the ground, in knots to the right and upward.
 pub fn Frame.velocity(self, vessel: Vessel) -> Vec2<F64> { vessel.velocity().rotate(@rotation) }
 

@@ -1,6 +1,7 @@
 // The strip that says what the colors and lines mean.
 import markup
 import vectors { vec2 }
+import ./approach { Limits }
 import ./encounter { Margins }
 import ./palette
 import ./sectors { Light }
@@ -9,10 +10,17 @@ import ./symbols
 
 data Entry { sample: Html, name: Text, detail: Text }
 
+const columns = 4
+const row_height = 44.0
+
 // Draws it below the origin, and to the right.
-pub fn draw(margins: Margins, width: F64) -> Html {
-  all = entries(margins)
-  var strip = svg.card(svg.origin, vec2(width, 56.0), palette.sea)
+pub fn draw(margins: Margins, limits: Limits, width: F64) -> Html {
+  all = entries(margins, limits)
+  var strip = svg.card(
+    svg.origin,
+    vec2(width, F64(all.size.ceil_div(columns)) * row_height + 12.0),
+    palette.sea,
+  )
   for index, entry in all {
     content = Html.join([
       entry.sample,
@@ -24,13 +32,14 @@ pub fn draw(margins: Margins, width: F64) -> Html {
       svg.text("detail", vec2(26.0, 14.0), entry.detail, Font { color: palette.sight, size: 12 }),
     ])
 
-    strip.add(svg.group("entry", vec2(32.0 + F64(index) * width / F64(all.size), 28.0), content))
+    step = vec2(F64(index % columns) * width / F64(columns), F64(index / columns) * row_height)
+    strip.add(svg.group("entry", vec2(32.0, 28.0) + step, content))
   }
 
   strip
 }
 
-fn entries(margins: Margins) -> List<Entry> {
+fn entries(margins: Margins, limits: Limits) -> List<Entry> {
   (tail, tip) = (vec2(-16.0, 10.0), vec2(16.0, -10.0))
   arrow = symbols.vector(tip - tail)
   masthead = svg.curve(Light.masthead.sector(), 17.0)
@@ -64,6 +73,16 @@ fn entries(margins: Margins) -> List<Entry> {
       sample: svg.line("sight", tail, tip, symbols.sight_pen),
       name: "Line of sight",
       detail: "aspect: its angle off her bow",
+    },
+    Entry {
+      sample: symbols.risk_ring(14.0, 4.0),
+      name: "Risk of collision",
+      detail: "CPA at most {limits.cpa} NM, and TCPA at most {limits.tcpa} min",
+    },
+    Entry {
+      sample: "{symbols.approach_line(tail, tip)}{symbols.closest_point(tip)}",
+      name: "Line to closest approach",
+      detail: "ends where she'll then lie from own ship",
     },
   ]
 }

@@ -98,6 +98,17 @@ test "--cpa takes hundredths of a mile up to 20, and --tcpa whole minutes up to 
   })
 }
 
+test "the sheet states both limits" with scenarios {
+  with_tool(() => {
+    (options, statement) = each(
+      ("", "CPA at most 1.00 NM, and TCPA at most 60 min"),
+      ("--cpa 0.25 --tcpa 600", "CPA at most 0.25 NM, and TCPA at most 600 min"),
+    )
+    expect drawn.words(drawn.read(run_command("in {options}").stdout), "key/entry/detail")
+      .has(statement)
+  })
+}
+
 test "the margins change the labels" with scenarios {
   with_tool(() => {
     write_file(

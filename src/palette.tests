@@ -83,6 +83,11 @@ test "nothing is hidden by what's drawn over it" {
     ("target/band", "track/shaft"),
     ("target/band", "target/hull"),
     ("track/shaft", "own/hull"),
+    ("own/band", "target/risk"),
+    ("target/band", "approach"),
+    ("approach", "track/shaft"),
+    ("own/hull", "closest"),
+    ("closest", "track/arrowhead"),
     ("leader", "tag/card"),
   ] {
     last_under = shapes.find_last_where(shape => shape.path == under) else panic("it's missing")
@@ -110,6 +115,7 @@ table hue_for(red: Bool, green: Bool, blue: Bool) -> Str {
   true  | true  | true  => "white"
   true  | true  | false => "amber"
   true  | false | false => "red"
+  true  | false | true  => "magenta"
   false | true  | false => "green"
   false | true  | true  => "blue"
   _     | _     | _     => "another"
@@ -126,8 +132,11 @@ test "each light, band and line has its own color, in the plots and in the key" 
     ("cutoff", "amber"),
     ("shaft", "blue"),
     ("arrowhead", "blue"),
+    ("risk", "magenta"),
+    ("approach", "magenta"),
+    ("closest", "magenta"),
   )
-  marks = sheet.filter(shape => class_of(shape) == class)
+  marks = sheet.filter(shape => shape.tag.name != "g" and class_of(shape) == class)
   expect marks.any(mark => mark.path.starts_with("key/"))
   expect marks.all(mark => hue(mark) == wanted)
 }
@@ -139,12 +148,12 @@ test "a light's rim has its color" {
   }
 }
 
-test "no two labels have the same color, and none has own ship's" {
+test "no two labels have the same color, and none has own ship's or a risk's" {
   colors = Set.of(Label.all.map(label => Text(of_label(label))))
-  expect colors.size == 4 and not colors.has(own_hull)
+  expect colors.size == 4 and not colors.has(own_hull) and not colors.has(risk)
 }
 
-test "areas are filled and lines aren't, and only the heading and the line of sight are broken" {
+test "areas are filled and lines aren't, and each kind of broken line has its own pattern" {
   for shape in example().filter(shape => shape.tag.name == "path") {
     class = class_of(shape)
     is_area = class is "green" | "red" | "stern" | "band" | "hull" | "arrowhead"
@@ -154,6 +163,7 @@ test "areas are filled and lines aren't, and only the heading and the line of si
     match class {
       "heading" => expect dashes is [dash, gap] and dash > gap
       "sight" => expect dashes is [dot, gap] and 1.0 <= dot < gap
+      "approach" => expect dashes is [dash, _, dot, _] and dash > 3.0 * dot
       else => expect dashes.is_empty()
     }
   }

@@ -19,16 +19,22 @@ pub data Plot { frame: Frame, scale: Scale, band: Margin }
 const own_fan_radius = plot_radius - 7.0
 const target_fan_radius = 38.0
 const target_band_radius = 52.0
+const risk_radius = 46.0
 const hull_radius = 15.0
 
 // Draws in layers, so that no vessel's sectors hide another's hull. A vector's shaft goes
 // under the hulls, to leave each bow clear. Its head goes over them, or a short one wouldn't show.
 pub fn Plot.draw(self, situation: Scene, sightings: [Sighting]) -> Html {
   own = situation.own
+  risks = @risks(situation, sightings)
   var picture: Html = "<circle r='{plot_radius}' fill='{palette.sea}'/>\n"
   picture.add(@range_rings())
   picture.add(@compass())
   picture.add(@aboard("own", own, @own_fan(own.kind)))
+
+  for risk in risks {
+    picture.add(svg.group("target", risk.now, symbols.risk_ring(risk_radius, 5.0)))
+  }
 
   fans = Kind.all.map(kind => @target_fan(kind))
   for target in situation.targets {
@@ -36,6 +42,7 @@ pub fn Plot.draw(self, situation: Scene, sightings: [Sighting]) -> Html {
   }
 
   for target in situation.targets { picture.add(@line_of_sight(target)) }
+  for risk in risks { picture.add(symbols.approach_line(risk.now, risk.closest)) }
   for vessel in situation.vessels() { picture.add(@track(vessel, @arrow(vessel).shaft)) }
   for index, target in situation.targets {
     color = palette.of_label(sightings[index].label)
@@ -43,9 +50,27 @@ pub fn Plot.draw(self, situation: Scene, sightings: [Sighting]) -> Html {
   }
 
   picture.add(@aboard("own", own, symbols.hull(palette.own_hull)))
+  for risk in risks { picture.add(symbols.closest_point(risk.closest)) }
   for vessel in situation.vessels() { picture.add(@track(vessel, @arrow(vessel).head)) }
-  picture.add(@tags(situation, sightings))
+  picture.add(@tags(situation, sightings, risks))
   picture
+}
+
+// Where a target with a risk of collision is, and where she'll lie from own ship at her closest.
+data Risk { now: Point, closest: Point }
+
+fn Plot.risks(self, situation: Scene, sightings: [Sighting]) -> List<Risk> {
+  var risks = List<Risk>()
+  for index, seen in sightings {
+    if seen.duty is none { continue }
+    closest = seen.approach else panic("only a closing target is a risk")
+    risks.push(Risk {
+      now: @position(situation.targets[index]),
+      closest: svg.point(@frame.turn(closest.offset) * @scale.pixels_per_mile),
+    })
+  }
+
+  risks
 }
 
 fn Plot.own_fan(self, kind: Kind) -> Html {
@@ -83,7 +108,7 @@ fn Plot.motion(self, vessel: Vessel) -> Point {
 
 // A tag's leader stops at the edge of a target's sectors, so that it isn't taken for one of her
 // lines.
-fn Plot.tags(self, situation: Scene, sightings: [Sighting]) -> Html {
+fn Plot.tags(self, situation: Scene, sightings: [Sighting], risks: [Risk]) -> Html {
   // Own ship chooses first, since the middle of the plot is the most crowded.
   var wanted: List<(Point, F64, tag.Tag)> = [
     (svg.origin, hull_radius, tag.for_own_ship(situation.own.name)),
@@ -93,7 +118,7 @@ fn Plot.tags(self, situation: Scene, sightings: [Sighting]) -> Html {
     wanted.push((@position(target), target_fan_radius, card))
   }
 
-  var room = @clutter(situation), leaders: Html = "", cards: Html = ""
+  var room = @clutter(situation, risks), leaders: Html = "", cards: Html = ""
   for (anchor, radius, card) in wanted {
     middle = room.place(anchor, card.size()).middle
     start = anchor.mix(middle, radius / (middle - anchor).length())
@@ -105,7 +130,7 @@ fn Plot.tags(self, situation: Scene, sightings: [Sighting]) -> Html {
 }
 
 // Returns a map of what the tags should keep off.
-fn Plot.clutter(self, situation: Scene) -> Clutter {
+fn Plot.clutter(self, situation: Scene, risks: [Risk]) -> Clutter {
   var room = Clutter()
   stern = sectors.Light.stern.sector()
   for relative in [0, stern.from, stern.to] {
@@ -124,6 +149,11 @@ fn Plot.clutter(self, situation: Scene) -> Clutter {
     at = @position(vessel)
     room.add_disc(at, hull_radius, :hull)
     room.add_line(at, at + @motion(vessel), :vector)
+  }
+
+  for risk in risks {
+    room.add_disc(risk.now, risk_radius + 5.0, :guide)
+    room.add_line(risk.now, risk.closest, :vector)
   }
 
   room

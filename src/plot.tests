@@ -1,5 +1,6 @@
 // Measures the marks in both plots against the scene, as a reader with a ruler would. The scale is
 // taken from the rings and the note, and the geometry shares nothing with the program's.
+import ./approach { Limits }
 import ./drawn { Shape, all, only }
 import ./encounter { Margins }
 import ./model
@@ -13,8 +14,14 @@ test "both plots are true to scattered vessels" (seed: u64) {
   expect_true_plots(samples.scattered(seed))
 }
 
-test "both plots are true to any vessels" (own: Vessel, a: Vessel, b: Vessel, margins: Margins) {
-  expect_true_plots(Sample { situation: samples.scene_of(own, [a, b]), margins })
+test "both plots are true to any vessels" (
+  own: Vessel,
+  a: Vessel,
+  b: Vessel,
+  margins: Margins,
+  limits: Limits,
+) {
+  expect_true_plots(Sample { situation: samples.scene_of(own, [a, b]), margins, limits })
 }
 
 fn expect_true_plots(sample: Sample) {
@@ -26,6 +33,7 @@ fn expect_true_plots(sample: Sample) {
     panel.expect_sectors()
     panel.expect_lines_of_sight()
     panel.expect_vectors()
+    panel.expect_risks()
     panel.expect_arrowheads_uncovered()
     panel.expect_scene_fills_the_plot()
     panel.expect_tags()
@@ -228,6 +236,28 @@ fn Panel.expect_vectors(self) {
     expect (left - right).length() > 0.5 * head_length - 0.06
 
     expect all(track, "edge").map(edge => edge.corners()) == [shaft.corners(), head.corners()]
+  }
+}
+
+fn Panel.duty_of(self, target: Vessel) -> (Str, Int)? {
+  model.duty(@sample.situation.own, target, @sample.margins, @sample.limits)
+}
+
+// Just the targets with a risk are ringed, and have a line to their closest approach.
+fn Panel.expect_risks(self) {
+  own = @sample.situation.own
+  risks = @sample.situation.targets.filter(target => @duty_of(target) is not none)
+  (rings, lines, ends) =
+    (all(@shapes, "target/risk"), all(@shapes, "approach"), all(@shapes, "closest"))
+  expect rings.size == risks.size and lines.size == risks.size and ends.size == risks.size
+  for index, target in risks {
+    (at, ring) = (@place_of(target), rings[index])
+    expect is_at(ring.middle(), at) and ring.number("stroke-width") >= 4.0
+    expect 42.0 < ring.number("r") < @radius - (at - @middle).length()
+
+    miles = model.offset_after(own, target, model.closest_approach(own, target).1)
+    closest = @middle + (@step(90.0, miles.x) + @step(0.0, miles.y)) * @pixels_per_mile
+    expect is_line(lines[index], at, closest) and is_at(ends[index].middle(), closest)
   }
 }
 

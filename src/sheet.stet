@@ -19,7 +19,7 @@ const width = 1440.0
 const margin = 40.0
 const inner_width = width - 2.0 * margin
 const key_top = 820.0
-const roster_top = 890.0
+const roster_top = 934.0
 
 pub fn draw(situation: Scene, margins: Margins, limits: Limits) -> Text {
   sightings = sighting.sight_all(situation, margins, limits)
@@ -43,7 +43,7 @@ pub fn draw(situation: Scene, margins: Margins, limits: Limits) -> Text {
     }),
     panel("north-up", 375.0, "North up", north_up.draw(situation, sightings)),
     panel("bow-up", 1065.0, bow_up_heading, bow_up.draw(situation, sightings)),
-    svg.group("key", vec2(margin, key_top), key.draw(margins, inner_width)),
+    svg.group("key", vec2(margin, key_top), key.draw(margins, limits, inner_width)),
     svg.group("roster", vec2(margin, roster_top), listing),
   ]
 

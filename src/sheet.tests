@@ -1,4 +1,4 @@
-import ./approach { usual_limits }
+import ./approach { Limits, usual_limits }
 import ./drawn { Shape, all, direction, only, same_angle }
 import ./encounter { usual_margins }
 import ./samples { scene_of }
@@ -14,6 +14,8 @@ const tideway = """
 fn shapes_of(text: Str) -> List<Shape> {
   drawn.read(draw(scene_file.parse(text), usual_margins, usual_limits))
 }
+
+const widest_limits = Limits { cpa: 20, tcpa: 600 }
 
 // Each panel's class, and the true direction at its top in `tideway`.
 const panels: [(Str, F64); 2] = [("north-up", 0.0), ("bow-up", 90.0)]
@@ -267,6 +269,19 @@ test "the key gives the margins that were used" {
   expect details.has("22.5° ± 2.5° abaft the beam") and details.has("head-on: both within 3.0°")
 }
 
+test "no entry in the key runs into another, or off its card" {
+  margins = Margins { band: 22.5, head_on: 22.5 }
+  shapes = drawn.read(draw(scene_file.parse(tideway), margins, widest_limits))
+  (card, entries) = (only(shapes, "key/card"), all(shapes, "key/entry"))
+  for words in all(shapes, "key/entry/name") + all(shapes, "key/entry/detail") {
+    expect card.holds(words)
+    for entry in entries.filter(entry => entry.origin != words.origin) {
+      step = entry.origin - words.origin
+      expect step.y.abs() >= 40.0 or step.x < 0.0 or words.text_span().1 < entry.origin.x - 20.0
+    }
+  }
+}
+
 test "the note gives a short time in seconds" {
   (range, time) = each(("0.004", "1 second"), ("0.2", "30 seconds"), ("0.4", "1 minute"))
   shapes = shapes_of(tideway.replace("east 4, north 5", "bearing 0, range {range}"))
@@ -330,7 +345,7 @@ test "a title in wide letters is cut short before the edge of the page" {
 
 test "each sample in the key is beside its own name, and the band is as wide as was asked" {
   shapes =
-    drawn.read(draw(scene_file.parse(tideway), Margins { band: 20, head_on: 3 }, usual_limits))
+    drawn.read(draw(scene_file.parse(tideway), Margins { band: 20, head_on: 3 }, widest_limits))
   entries = drawn.groups(shapes, "key/entry")
   for (name, class) in [
     ("Light sectors", "green"),
@@ -339,6 +354,9 @@ test "each sample in the key is beside its own name, and the band is as wide as 
     ("Heading", "heading"),
     ("Ground track", "track/shaft"),
     ("Line of sight", "sight"),
+    ("Risk of collision", "risk"),
+    ("Line to closest approach", "approach"),
+    ("Line to closest approach", "closest"),
   ] {
     entry = entries.first_where(parts => only(parts, "name").words == name)
       else panic("an entry is missing")

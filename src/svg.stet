@@ -31,6 +31,10 @@ pub fn stroke(class: Str, path: Str, pen: Pen) -> Html {
   "<path class='{class}' d='{path}' fill='none' stroke='{pen.color}' stroke-width='{pen.width}' stroke-dasharray='{pen.dashes}'/>\n"
 }
 
+pub fn ring(class: Str, middle: Point, radius: F64, pen: Pen) -> Html {
+  "<circle class='{class}' cx='{number(middle.x)}' cy='{number(middle.y)}' r='{number(radius)}' fill='none' stroke='{pen.color}' stroke-width='{pen.width}' stroke-dasharray='{pen.dashes}'/>\n"
+}
+
 pub fn fill(class: Str, path: Str, color: Str, opacity: F64 = 1.0) -> Html {
   "<path class='{class}' d='{path}' fill='{color}' fill-opacity='{opacity}'/>\n"
 }

@@ -55,6 +55,21 @@ pub fn heading_line(length: F64) -> Html {
   svg.line("heading", svg.origin, svg.polar(0, length), heading_pen)
 }
 
+// Encloses a target that's a risk of collision.
+pub fn risk_ring(radius: F64, width: F64) -> Html {
+  svg.ring("risk", svg.origin, radius, Pen { color: palette.risk, width })
+}
+
+// A target's way to her closest approach. It has dashes and dots, and ends in a small ring, so that
+// it isn't taken for a ground track.
+pub fn approach_line(from: Point, to: Point) -> Html {
+  svg.line("approach", from, to, Pen { color: palette.risk, width: 2.0, dashes: "10 3 2 3" })
+}
+
+pub fn closest_point(at: Point) -> Html {
+  svg.ring("closest", at, 4.0, Pen { color: palette.risk, width: 2.0 })
+}
+
 // The two parts of a vector, which a plot draws in different layers.
 pub data Arrow { shaft: Html, head: Html }
 
