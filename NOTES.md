@@ -76,6 +76,7 @@
   is cut short.
 - The control characters that the answer key turns into spaces are U+0000 to U+001F, and U+007F to
   U+009F.
-- Tags overlap only when the plot is crowded. The table always lists every target.
+- Tags overlap only when the plot is crowded. One goes far from her vessel only to keep off a hull,
+  another tag or the end of a line. The table always lists every target.
 - `--out` replaces its file whole or not at all, and refuses to replace a file that holds the
   scene, even if the scene came on standard input.

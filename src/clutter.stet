@@ -7,19 +7,24 @@ const cell_size = 5.0
 const cells_across = 240  // This reaches well past the plot, so no tag can be off the map.
 
 // What it costs for a tag to cover one cell of something. A guide is a thin line or a target's
-// sectors, and the fringe is around those, where her bands stand out.
+// sectors, and the fringe is around those, where her bands stand out. A tip is the end of a
+// vector, or of a line to a closest approach.
 pub table Ink | cost: Int {
   fringe      | 5
   guide       | 10
   vector      | 60
   tag         | 100
+  tip         | 400
   hull        | 400
   off_plot    | 1000
 }
 
 // How far a tag may be from her vessel, in pixels. Each pixel costs as much as `cost_per_pixel`.
-const gaps: [Int] = [20, 32, 46, 58, 72, 90, 115, 145]
+const gaps: [Int] = [20, 32, 46, 58, 72, 90, 115, 145, 180, 220, 265]
 const cost_per_pixel = 2
+
+// A longer leader is hard to follow, so it's only used to keep a tag off something that must show.
+const longest_usual_gap = 145
 
 pub data Rectangle { middle: Point, size: Point }
 
@@ -47,18 +52,23 @@ pub fn Clutter.add_line(edit self, from: Point, to: Point, ink: Ink) {
   }
 }
 
-// Finds room for a tag near `anchor`, and marks it as taken. If the plot is full, the tag goes
-// where it hides the least.
+// Finds room for a tag near `anchor`, and marks it as taken. It keeps off tags, tips and hulls, and
+// inside the plot, if it can. If the plot is full, the tag goes where it hides the least.
 pub fn Clutter.place(edit self, anchor: Point, size: Point) -> Rectangle {
-  var candidates = List<(Rectangle, Int)>()
+  var candidates = List<(Rectangle, (Bool, Bool, Int))>()
   for gap in gaps {
     for direction in 0..3600 by 150 {
       spot = beside(anchor, svg.polar(direction, 1.0), F64(gap), size)
-      candidates.push((spot, @cost_under(spot) + gap * cost_per_pixel))
+      if spot.middle.length() > plot_radius { continue }
+      (total, worst) = @cost_under(spot)
+      candidates.push(
+        (spot, (worst >= Ink.tag.cost, gap > longest_usual_gap, total + gap * cost_per_pixel))
+      )
     }
   }
 
-  (best, _) = candidates.min_by(((_, cost)) => cost) else panic("there's a candidate for each gap")
+  (best, _) =
+    candidates.min_by(((_, drawbacks)) => drawbacks) else panic("there's a spot toward the middle")
   each_cell(best, (index, _) => @mark(index, :tag))
   @add_line(anchor, best.middle, :guide)
   best
@@ -72,10 +82,15 @@ fn beside(anchor: Point, outward: Point, gap: F64, size: Point) -> Rectangle {
 
 fn Clutter.mark(edit self, index: Int, ink: Ink) { @costs[index] = max(@costs[index], ink.cost) }
 
-fn Clutter.cost_under(self, spot: Rectangle) -> Int {
-  var total = 0
-  each_cell(spot, (index, _) => { total += @costs[index] })
-  total
+// Returns the cost of all the cells, and of the dearest.
+fn Clutter.cost_under(self, spot: Rectangle) -> (Int, Int) {
+  var total = 0, worst = 0
+  each_cell(spot, (index, _) => {
+    total += @costs[index]
+    worst = max(worst, @costs[index])
+  })
+
+  (total, worst)
 }
 
 // Visits each cell that the rectangle touches, with its index and its middle.

@@ -117,4 +117,16 @@ pub fn duty(own: Vessel, target: Vessel, margins: Margins, limits: Limits) -> (S
   meeting(own, target).duty(own.kind, target.kind, margins)
 }
 
+// Returns what a tag says, for what's in the table's column.
+pub fn in_words(gives_way: Str) -> Str {
+  match gives_way {
+    "own" => "own ship gives way"
+    "target" => "target gives way"
+    "both" => "both give way"
+    "unknown" => "who gives way depends on the wind"
+    "-" => ""
+    else => panic("an unknown party")
+  }
+}
+
 pub fn written(tenths: Int) -> Text { "{(F64(tenths) / 10.0).to_fixed(1).pad_start(5, '0')}°" }

@@ -39,7 +39,7 @@ table needs(class: Str) -> (Backdrop, F64) {
   "caption" or "tick" or "north" or "degrees" => (:paper, 0.5)
   "green" or "red" or "stern" or "ring"       => (:sea, 0.08)
   "band"                                      => (:sea, 0.25)
-  "name" or "label"                           => (:card, 0.5)
+  "name" or "label" or "words"                => (:card, 0.5)
   else                                        => (:sea, 0.5)
 }
 
@@ -57,7 +57,7 @@ test "every mark in a plot shows against what's behind it" {
     behind = match backdrop {
       :paper => only(sheet, "rect")
       :sea => only(shapes[..index], "circle")
-      :card => shapes[..index].last_where(earlier => earlier.path == "tag/card")
+      :card => shapes[..index].last_where(earlier => class_of(earlier) == "card")
         else panic("a tag has a card")
     }
 

@@ -21,6 +21,7 @@ const target_fan_radius = 38.0
 const target_band_radius = 52.0
 const risk_radius = 46.0
 const hull_radius = 15.0
+const tip_radius = 10.0
 
 // Draws in layers, so that no vessel's sectors hide another's hull. A vector's shaft goes
 // under the hulls, to leave each bow clear. Its head goes over them, or a short one wouldn't show.
@@ -149,11 +150,13 @@ fn Plot.clutter(self, situation: Scene, risks: [Risk]) -> Clutter {
     at = @position(vessel)
     room.add_disc(at, hull_radius, :hull)
     room.add_line(at, at + @motion(vessel), :vector)
+    room.add_disc(at + @motion(vessel), tip_radius, :tip)
   }
 
   for risk in risks {
     room.add_disc(risk.now, risk_radius + 5.0, :guide)
     room.add_line(risk.now, risk.closest, :vector)
+    room.add_disc(risk.closest, tip_radius, :tip)
   }
 
   room

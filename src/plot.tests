@@ -14,6 +14,10 @@ test "both plots are true to scattered vessels" (seed: u64) {
   expect_true_plots(samples.scattered(seed))
 }
 
+test "both plots are true to converging vessels" (seed: u64) {
+  expect_true_plots(samples.converging(seed))
+}
+
 test "both plots are true to any vessels" (
   own: Vessel,
   a: Vessel,
@@ -258,6 +262,7 @@ fn Panel.expect_risks(self) {
     miles = model.offset_after(own, target, model.closest_approach(own, target).1)
     closest = @middle + (@step(90.0, miles.x) + @step(0.0, miles.y)) * @pixels_per_mile
     expect is_line(lines[index], at, closest) and is_at(ends[index].middle(), closest)
+    expect all(@shapes, "tag/card").all(card => not covers(card, closest))
   }
 }
 
@@ -312,6 +317,8 @@ fn Panel.expect_tags(self) {
       expect label.words == model.meeting(@sample.situation.own, vessel).label(@sample.margins)
     }
 
+    expect_duty(tags[index], if index == 0 { none } else { @duty_of(vessel)?.0 })
+
     // The words are on the card, and the card is on the plot.
     size = vec2(card.number("width"), card.number("height"))
     middle = card.place() + size * 0.5
@@ -333,6 +340,20 @@ fn Panel.expect_tags(self) {
 
     color = @aboard("hull")[index].tag.get("fill")
     expect card.tag.get("fill") == color and leader.tag.get("stroke") == color
+  }
+}
+
+// A tag says who gives way just if there's a risk, on a strip below the label.
+fn expect_duty(parts: [Shape], party: Str?) {
+  lines = all(parts, "duty/words")
+  expect lines.map(line => line.words).join(" ") == model.in_words(party else "-")
+  var above = only(parts, "label").place().y
+  for line in lines {
+    strip = only(parts, "duty/card")
+    expect only(parts, "card").holds(line) and strip.holds(line)
+    expect strip.place().y > only(parts, "label").place().y + 3.0
+    expect line.place().y >= above + line.number("font-size")
+    above = line.place().y
   }
 }
 

@@ -47,7 +47,7 @@ pub fn named(name: Name) -> Sample {
       target Coaster: bearing 085, range 4, heading 310, course 310, speed 10
       target Trawler: bearing 010, range 3, heading 130, course 130, speed 4, kind fishing
       target Sloop: bearing 050, range 3.5, heading 230, course 230, speed 5, kind sailing
-      target Backing: bearing 220, range 2, heading 220, course 030, speed 14
+      target Backing: bearing 220, range 2, heading 220, course 034, speed 14
       target Passed: bearing 290, range 3, heading 270, course 270, speed 8
       """
   }
@@ -85,6 +85,18 @@ pub fn scattered(seed: u64) -> Sample {
     },
     limits: Limits { cpa: approach.Cpa.units(rng.below(2001)), tcpa: 1 + rng.below(600) },
   }
+}
+
+// The same, but with each target steered to pass near own ship, so that her tag is a large one.
+pub fn converging(seed: u64) -> Sample {
+  var sample = Sample { ..scattered(seed), limits: Limits { cpa: 20, tcpa: 600 } }
+  own = copy sample.situation.own
+  for edit target in sample.situation.targets {
+    target.course = bearing.normalize(target.bearing_to(own) + target.course % 600 - 300)
+    target.speed = own.speed + target.speed
+  }
+
+  sample
 }
 
 // Leaves out the targets that a scene file can't have.

@@ -153,7 +153,20 @@ test "each target has one tag in each plot, and no tag hides another or a hull" 
 }
 
 test "four vessels don't crowd a plot, so no tag hides another or a hull" (seed: u64) {
-  shapes = samples.scattered(seed).shapes()
+  expect_tags_apart(each(samples.scattered(seed), samples.converging(seed)).shapes())
+}
+
+test "three of the largest tags find room, even if their vessels are bunched" {
+  situation = scene_file.parse("""
+    own Own: east 0, north 0, heading 214, course 79, speed 15, kind sailing
+    target Tern: bearing 121, range 1.5, heading 301, course 307, speed 19, kind sailing
+    target Skua: bearing 95, range 2.2, heading 275, course 291, speed 29, kind sailing
+    target Auk: bearing 118, range 2.2, heading 298, course 326, speed 30, kind sailing
+    """)
+  expect_tags_apart(drawn.read(draw(situation, usual_margins, widest_limits)))
+}
+
+fn expect_tags_apart(shapes: [Shape]) {
   for (panel, _) in panels {
     cards = all(shapes, "{panel}/tag/card")
     outlines = hulls(shapes, panel).flat_map(hull => hull.corners())
