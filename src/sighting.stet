@@ -3,7 +3,7 @@ import ./approach { Approach, Limits }
 import ./bearing { Bearing }
 import ./duty { Duty }
 import ./encounter { Encounter, Label, Margins }
-import ./scene { Knots, Scene, Vessel }
+import ./scene { Kind, Knots, Scene, Vessel }
 
 pub type Trend = closing | steady | opening
 
@@ -31,6 +31,27 @@ pub fn sight(own: Vessel, target: Vessel, margins: Margins, limits: Limits) -> S
   claim (target.heading + result.encounter.aspect + 1800) % 3600 == own.bearing_to(target)
   claim result.label == result.encounter.label(margins)
   claim (result.approach is not none) == (result.trend == :closing)
+
+  // Someone is named just if there's a risk, by the rounded figures.
+  claim (result.duty is not none)
+    == (result.approach is some(found)
+      and found.cpa.units <= limits.cpa.units
+      and found.tcpa.units <= 10 * limits.tcpa)
+  claim if result.duty is some(found) {
+    found == duty.decide(result.encounter, own.kind, target.kind, margins)
+  }
+
+  // A vessel that's overtaking with a risk, or must assume that she is, gives way whatever her
+  // kind.
+  claim if result.duty is some(found)
+      and duty.is_in_band_or_astern(result.encounter.aspect, margins) {
+    found.gives_way.has_own()
+  }
+
+  claim if result.duty is some(found)
+      and duty.is_in_band_or_astern(result.encounter.bearing, margins) {
+    found.gives_way.has_target()
+  }
 
   line_of_sight = own.bearing_to(target)
   meeting = Encounter {
@@ -97,5 +118,38 @@ pub proof fn headings_never_change_a_trend(
   spec other_target = Vessel { ..target, heading: headings.1 }
   claim if sight(own, target, margins, limits) returns a {
     if sight(other_own, other_target, margins, limits) returns b { a.trend == b.trend }
+  }
+}
+
+// No heading or kind changes a closest approach, or whether there's a risk. Nor do the margins.
+pub proof fn headings_and_kinds_never_change_a_risk(
+  own: Vessel,
+  target: Vessel,
+  margins: (Margins, Margins),
+  limits: Limits,
+  headings: (Bearing, Bearing),
+  kinds: (Kind, Kind),
+) {
+  spec other_own = Vessel { ..own, heading: headings.0, kind: kinds.0 }
+  spec other_target = Vessel { ..target, heading: headings.1, kind: kinds.1 }
+  claim if sight(own, target, margins.0, limits) returns a {
+    if sight(other_own, other_target, margins.1, limits) returns b {
+      identical(a.approach, b.approach) and (a.duty is none) == (b.duty is none)
+    }
+  }
+}
+
+// No kind or limit changes a label.
+pub proof fn kinds_and_limits_never_change_a_label(
+  own: Vessel,
+  target: Vessel,
+  margins: Margins,
+  limits: (Limits, Limits),
+  kinds: (Kind, Kind),
+) {
+  spec other_own = Vessel { ..own, kind: kinds.0 }
+  spec other_target = Vessel { ..target, kind: kinds.1 }
+  claim if sight(own, target, margins, limits.0) returns a {
+    if sight(other_own, other_target, margins, limits.1) returns b { a.label == b.label }
   }
 }
