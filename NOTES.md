@@ -38,7 +38,7 @@
 ### Risk, and who gives way
 - Only a closing target has a CPA and a TCPA. A range that changes by less than 0.05 knots is steady,
   so such a target is never a risk, however near she is.
-- A risk goes by the rounded CPA and TCPA, limits included. Only a risk has a vessel that gives way.
+- A risk goes by the rounded CPA and TCPA, limits included. Without one, nobody gives way.
 - `--cpa` goes by its value, as `--band` does, so 0.250 is taken as 0.25.
 - Who gives way goes by the label, the two kinds and the two rounded angles. The first that fits of
   Rules 13, 18, 12, 14, 15 and 8 decides.

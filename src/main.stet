@@ -11,7 +11,7 @@ import ./sheet
 
 // Draws a traffic situation as SVG, north up and in own ship's frame. SCENE, or standard input,
 // has a line for own ship and then one for each target, in nautical miles, degrees and knots.
-// A vessel's kind is power (the default), sailing, fishing or restricted:
+// A vessel's kind is power (the default), sailing, fishing or restricted. For example:
 //
 //   title Crossing in a tideway
 //   own Osprey: east 0, north 0, heading 045, course 060, speed 12
