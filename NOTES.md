@@ -1,11 +1,12 @@
 # Notes
 
 ## Open questions about the spec
-- **Which way does a CPA or a TCPA round when it's exactly halfway?** Up, so 3.75 minutes is 3.8. A
-  CPA of exactly 1.005 is then 1.01, which is no risk at the default limit.
-- **Should a name such as `Sloop, kind sailing` be refused?** It isn't, since it has no number and
-  was a good name before there were kinds. Only what follows the last colon gives her kind, so she's
-  a power vessel, as the sheet's table shows.
+- **Should the sheet's table and the answer key leave out a target that's beyond `--range`?** They
+  don't, since "the picture" is taken to mean the two plots. She keeps her number, her row and any
+  risk.
+- **How far apart are the rings with `--range` 0.3, 0.6 or 1.2?** 0.1, 0.2 and 0.5 miles, just as 3
+  has rings a mile apart. A fitted plot that reaches exactly so far may have these or the next closer
+  spacing, depending on rounding.
 
 ## Rules that must always hold
 1. Every relative bearing is a whole number of tenths of a degree from 0 to 3599, measured clockwise
@@ -21,6 +22,7 @@
 9. No heading or kind changes a closest approach, or whether there's a risk.
 10. No kind or limit changes a label.
 11. The tags, the sheet's table and the answer key always agree.
+12. With `--range`, both plots have the scale that it sets, whatever is in the scene.
 
 ## Other rules
 ### Labels
@@ -38,8 +40,10 @@
 ### Risk, and who gives way
 - Only a closing target has a CPA and a TCPA. A range that changes by less than 0.05 knots is steady,
   so such a target is never a risk, however near she is.
+- A CPA or a TCPA that's exactly halfway rounds up, so 3.75 minutes is 3.8. A CPA of exactly 1.005 is
+  1.01, which is no risk at the default limit.
 - A risk goes by the rounded CPA and TCPA, limits included. Without one, nobody gives way.
-- `--cpa` goes by its value, as `--band` does, so 0.250 is taken as 0.25.
+- `--cpa` and `--range` go by their values, as `--band` does, so 0.250 is taken as 0.25.
 - Who gives way goes by the label, the two kinds and the two rounded angles. The first that fits of
   Rules 13, 18, 12, 14, 15 and 8 decides.
 
@@ -54,24 +58,29 @@
   they've run together.
 - For the same reason, a title or a name is refused if it gives numbers for five different fields,
   whatever their case or punctuation. `kind` takes no number, so it doesn't count for either rule.
+- `Sloop, kind sailing` is a name, since it has no number. Only what follows the last colon gives a
+  vessel's kind, so she's a power vessel.
 - A comment may end in a vessel, so that one can be commented out. A target whose line has run into a
   comment is then left out, with no message.
 - Positions and ranges go up to 10,800 nautical miles, and speeds up to 1,000 knots. The sea is flat.
 
 ### The sheet and the answer key
-- Both plots are centered on own ship, and have one scale, which fits every vessel and vector. Hulls
-  and targets' sectors aren't to scale. A target at under about a twentieth of the farthest range is
-  partly or wholly under own ship's hull, though her sectors, tag and row still show. A vessel that's
-  very slow beside the fastest has only a speck for a vector.
+- Both plots are centered on own ship, and have one scale. Without `--range`, it fits every vessel
+  and vector. Hulls and targets' sectors aren't to scale. A target at under about a twentieth of the
+  way to the rim is partly or wholly under own ship's hull, though her sectors, tag and row still
+  show. A vessel that's very slow beside the fastest has only a speck for a vector.
+- Range rings are 1, 2 or 5 times a power of ten miles apart: the least that makes fewer than six,
+  counting one on the rim.
 - A vector is a ground track in both plots. In own ship's frame it's turned with the rest of the
   scene, and isn't relative to her.
 - Only a target with a risk has a line to her closest approach. It's relative to own ship in both
   plots, and ends at the exact place, not the rounded CPA.
 - A sailing vessel has no masthead light, even if she's own ship. The other kinds all have one.
 - Vectors show the longest of a few round times, from a second to an hour, that keeps each within 60%
-  of the farthest target's range. If none does, they show a second. With no targets, that range is
-  taken as a mile. A stopped vessel has no vector. An arrowhead is drawn over any hull, so a slow
-  vessel's still shows, though it's no longer than her vector.
+  of the farthest target's range, or within half of `--range` if that's given. If none does, they
+  show a second. With no targets, the farthest range is taken as a mile. A stopped vessel has no
+  vector. An arrowhead is drawn over any hull, so a slow vessel's still shows, though it's no longer
+  than her vector.
 - Targets are numbered in the order they're listed. A name or a title that doesn't fit on the sheet
   is cut short.
 - The control characters that the answer key turns into spaces are U+0000 to U+001F, and U+007F to
@@ -80,3 +89,12 @@
   another tag or the end of a line. The table always lists every target.
 - `--out` replaces its file whole or not at all, and refuses to replace a file that holds the
   scene, even if the scene came on standard input.
+
+### With `--range`
+- A target is shown if she's at the range or nearer. That goes by her exact distance, give or take a
+  billionth of a mile, so one at 3.004 is beyond a range of 3, though the table says 3.00.
+- A target beyond the range has no mark in either plot, even if her sectors, her vector or her line
+  to a closest approach would reach into it. Her speed still counts for the vectors' time.
+- Sectors, risk rings, vectors and lines are cut off at the rim, so a vessel that's on the rim and
+  moving outward shows no vector. Hulls and tags stay whole, and on the page.
+- The note under the title states the range, and how many targets are beyond it, if any are.
