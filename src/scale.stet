@@ -1,5 +1,6 @@
-// Fits a scene into a round plot. Both plots of a scene use the same scale.
-import ./scene { Scene }
+// Fits a scene into a round plot, or scales the plot to a range that the instructor chose. Both
+// plots of a scene use the same scale.
+import ./scene { Scene, Vessel }
 
 pub const plot_radius = 300.0
 
@@ -12,7 +13,19 @@ const vector_radius = plot_radius - 14.0
 // A vector shows how far a vessel goes in one of these times. Radars offer much the same ones.
 const vector_times: [Int] = [1, 2, 5, 10, 20, 30, 60, 120, 180, 360, 600, 720, 1200, 1800, 3600]
 
-pub data Scale { pixels_per_mile: F64, ring_miles: RingMiles, vector_seconds: Int }
+// From own ship to the rim.
+pub type Range = RangeMiles where 0.25 <= it <= 96, "has to be from 0.25 to 96 miles"
+pub type RangeMiles = Decimal(2)
+
+// Floats can leave a distance that's exactly on a limit a hair to either side of it.
+const tie_allowance = 1e-9
+
+pub data Scale {
+  pixels_per_mile: F64,
+  ring_miles: RingMiles,
+  vector_seconds: Int,
+  range: Range? = none,  // if it was chosen, and not fitted to the scene
+}
 
 // The smallest interval is a fifth of `scene.least_range`, roughly.
 pub type RingMiles = Decimal(4)
@@ -24,12 +37,8 @@ pub fn fit(situation: Scene) -> Scale {
   // With no targets, any scale would do.
   farthest = situation.targets.map(target => own.range_to(target)).max() else 1.0
 
-  // Vectors are as long as they can be without crowding out the vessels. The allowance keeps
-  // rounding from ruling out a run of exactly 60%.
-  longest_run = (0.6 + 1e-9) * farthest
-  vector_seconds = vector_times.last_where(seconds => {
-    vessels.all(vessel => vessel.speed * hours(seconds) <= longest_run)
-  }) else vector_times[0]
+  // Vectors are as long as they can be without crowding out the vessels.
+  vector_seconds = vector_time(vessels, (0.6 + tie_allowance) * farthest)
 
   var pixels_per_mile = target_radius / farthest
   for vessel in vessels {
@@ -42,6 +51,24 @@ pub fn fit(situation: Scene) -> Scale {
     ring_miles: ring_interval(plot_radius / pixels_per_mile),
     vector_seconds,
   }
+}
+
+// The scene only has a say in how long a time the vectors show.
+pub fn at_range(range: Range, situation: Scene) -> Scale {
+  miles = F64(range)
+  Scale {
+    pixels_per_mile: plot_radius / miles,
+    ring_miles: ring_interval(miles + tie_allowance),
+    vector_seconds: vector_time(situation.vessels(), (0.5 + tie_allowance) * miles),
+    range,
+  }
+}
+
+// Returns the longest round time in which no vessel runs farther than this, or else the shortest.
+fn vector_time(vessels: [Vessel], longest_run: F64) -> Int {
+  vector_times.last_where(seconds => {
+    vessels.all(vessel => vessel.speed * hours(seconds) <= longest_run)
+  }) else vector_times[0]
 }
 
 pub fn Scale.pixels_per_knot(self) -> F64 { @pixels_per_mile * hours(@vector_seconds) }

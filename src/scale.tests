@@ -1,4 +1,4 @@
-import ./scene { Knots, Miles, Vessel }
+import ./scene { Knots, Miles }
 
 const anchored = Vessel { name: "A", east: 0.0, north: 0.0, heading: 0, course: 0, speed: 0.0 }
 
@@ -28,3 +28,34 @@ expect seconds_shown(0.001, 0.0, 1000.0) == 1  // Even a second is too long here
 // With no targets, the farthest range is taken as a mile.
 expect fit(Scene { title: "", own: Vessel { ..anchored, speed: 6.0 }, targets: [] }).vector_seconds
   == 360
+
+// The one target is beyond any range.
+fn scale_for(hundredths: Int, own_speed: Knots, target_speed: Knots) -> Scale {
+  targets: List<Vessel> = [Vessel { ..anchored, north: 100.0, speed: target_speed }]
+  situation = Scene { title: "", own: Vessel { ..anchored, speed: own_speed }, targets }
+  at_range(RangeMiles.units(hundredths), situation)
+}
+
+test "every range reaches the rim, and has the closest round spacing that gives under six rings" {
+  spacings = [5, 10, 20, 50, 100, 200, 500, 1000, 2000]  // in hundredths of a mile
+  for hundredths in 25..=9600 {
+    chosen = scale_for(hundredths, 10.0, 1000.0)
+    expect (chosen.pixels_per_mile * F64(hundredths) / 100.0 - 300.0).abs() < 1e-9
+    expect chosen.ring_miles.units / 100 == spacings.first_where(step => hundredths / step < 6)
+  }
+}
+
+test "with a range, vectors show the longest round time in which nobody runs over half of it" {
+  times = [1, 2, 5, 10, 20, 30, 60, 120, 180, 360, 600, 720, 1200, 1800, 3600]
+  for hundredths in 25..=600 {
+    for knots in 0..=60 {
+      // In whole numbers, so that a run of exactly half is judged without rounding.
+      longest = times.last_where(seconds => knots * seconds <= 18 * hundredths) else 1
+      expect scale_for(hundredths, F64(knots), 0.0).vector_seconds == longest
+      expect scale_for(hundredths, 0.0, F64(knots)).vector_seconds == longest
+    }
+  }
+}
+
+expect scale_for(25, 0.0, 1000.0).vector_seconds == 1  // Even a second is too long here.
+expect scale_for(9600, 48.0, 48.1).vector_seconds == 1800
