@@ -40,6 +40,8 @@ pub fn Clutter.new() -> Clutter {
 }
 
 pub fn Clutter.add_disc(edit self, middle: Point, radius: F64, ink: Ink) {
+  // A vector can run past the rim, and off the map. Nothing costs more than being off the plot.
+  if middle.length() - radius > plot_radius { return }
   each_cell(Rectangle { middle, size: vec2(radius, radius) * 2.0 }, (index, at) => {
     if (at - middle).length() <= radius { @mark(index, ink) }
   })

@@ -3,6 +3,7 @@
 import vectors { Vec2, vec2 }
 import ./approach { Limits }
 import ./encounter { Margins }
+import ./scale { Range }
 import ./scene { Kind, Vessel }
 
 pub data Meeting { bearing: Int, aspect: Int }
@@ -130,3 +131,10 @@ pub fn in_words(gives_way: Str) -> Str {
 }
 
 pub fn written(tenths: Int) -> Text { "{(F64(tenths) / 10.0).to_fixed(1).pad_start(5, '0')}°" }
+
+// Whether a target is in the plots. Her distance is judged to about a billionth of a mile.
+pub fn is_shown(own: Vessel, target: Vessel, range: Range?) -> Bool {
+  limit = range else return true
+  (east, north) = (target.east - own.east, target.north - own.north)
+  (east * east + north * north).sqrt() - F64(limit.units) / 100.0 < 1e-9
+}

@@ -27,7 +27,10 @@ const tip_radius = 10.0
 // under the hulls, to leave each bow clear. Its head goes over them, or a short one wouldn't show.
 pub fn Plot.draw(self, situation: Scene, sightings: [Sighting]) -> Html {
   own = situation.own
-  risks = @risks(situation, sightings)
+  contacts = @contacts(situation, sightings)
+  vessels = [own] + contacts.map(contact => contact.vessel)
+  targets = vessels[1..]
+  risks = @risks(contacts)
   var picture: Html = "<circle r='{plot_radius}' fill='{palette.sea}'/>\n"
   picture.add(@range_rings())
   picture.add(@compass())
@@ -38,35 +41,48 @@ pub fn Plot.draw(self, situation: Scene, sightings: [Sighting]) -> Html {
   }
 
   fans = Kind.all.map(kind => @target_fan(kind))
-  for target in situation.targets {
+  for target in targets {
     picture.add(@aboard("target", target, fans[Int(target.kind)]))
   }
 
-  for target in situation.targets { picture.add(@line_of_sight(target)) }
+  for target in targets { picture.add(@line_of_sight(target)) }
   for risk in risks { picture.add(symbols.approach_line(risk.now, risk.closest)) }
-  for vessel in situation.vessels() { picture.add(@track(vessel, @arrow(vessel).shaft)) }
-  for index, target in situation.targets {
-    color = palette.of_label(sightings[index].label)
-    picture.add(@aboard("target", target, symbols.hull(color)))
+  for vessel in vessels { picture.add(@track(vessel, @arrow(vessel).shaft)) }
+  for contact in contacts {
+    color = palette.of_label(contact.seen.label)
+    picture.add(@aboard("target", contact.vessel, symbols.hull(color)))
   }
 
   picture.add(@aboard("own", own, symbols.hull(palette.own_hull)))
   for risk in risks { picture.add(symbols.closest_point(risk.closest)) }
-  for vessel in situation.vessels() { picture.add(@track(vessel, @arrow(vessel).head)) }
-  picture.add(@tags(situation, sightings, risks))
+  for vessel in vessels { picture.add(@track(vessel, @arrow(vessel).head)) }
+  picture.add(@tags(own, contacts, @clutter(vessels, risks)))
   picture
+}
+
+// A target that's in the picture. She has her number in the table, whoever else is left out.
+data Contact { number: Int, vessel: Vessel, seen: Sighting }
+
+fn Plot.contacts(self, situation: Scene, sightings: [Sighting]) -> List<Contact> {
+  var contacts = List<Contact>()
+  for index, seen in sightings {
+    if not @scale.shows(seen.range) { continue }
+    contacts.push(Contact { number: index + 1, vessel: situation.targets[index], seen })
+  }
+
+  contacts
 }
 
 // Where a target with a risk of collision is, and where she'll lie from own ship at her closest.
 data Risk { now: Point, closest: Point }
 
-fn Plot.risks(self, situation: Scene, sightings: [Sighting]) -> List<Risk> {
+fn Plot.risks(self, contacts: [Contact]) -> List<Risk> {
   var risks = List<Risk>()
-  for index, seen in sightings {
-    if seen.duty is none { continue }
-    closest = seen.approach else panic("only a closing target is a risk")
+  for contact in contacts {
+    if contact.seen.duty is none { continue }
+    closest = contact.seen.approach else panic("only a closing target is a risk")
     risks.push(Risk {
-      now: @position(situation.targets[index]),
+      now: @position(contact.vessel),
       closest: svg.point(@frame.turn(closest.offset) * @scale.pixels_per_mile),
     })
   }
@@ -109,17 +125,15 @@ fn Plot.motion(self, vessel: Vessel) -> Point {
 
 // A tag's leader stops at the edge of a target's sectors, so that it isn't taken for one of her
 // lines.
-fn Plot.tags(self, situation: Scene, sightings: [Sighting], risks: [Risk]) -> Html {
+fn Plot.tags(self, own: Vessel, contacts: [Contact], take room: Clutter) -> Html {
   // Own ship chooses first, since the middle of the plot is the most crowded.
-  var wanted: List<(Point, F64, tag.Tag)> = [
-    (svg.origin, hull_radius, tag.for_own_ship(situation.own.name)),
-  ]
-  for index, target in situation.targets {
-    card = tag.for_target(index + 1, target.name, sightings[index])
-    wanted.push((@position(target), target_fan_radius, card))
+  var wanted: List<(Point, F64, tag.Tag)> = [(svg.origin, hull_radius, tag.for_own_ship(own.name))]
+  for contact in contacts {
+    card = tag.for_target(contact.number, contact.vessel.name, contact.seen)
+    wanted.push((@position(contact.vessel), target_fan_radius, card))
   }
 
-  var room = @clutter(situation, risks), leaders: Html = "", cards: Html = ""
+  var leaders: Html = "", cards: Html = ""
   for (anchor, radius, card) in wanted {
     middle = room.place(anchor, card.size()).middle
     start = anchor.mix(middle, radius / (middle - anchor).length())
@@ -130,23 +144,23 @@ fn Plot.tags(self, situation: Scene, sightings: [Sighting], risks: [Risk]) -> Ht
   "{leaders}{cards}"
 }
 
-// Returns a map of what the tags should keep off.
-fn Plot.clutter(self, situation: Scene, risks: [Risk]) -> Clutter {
+// Returns a map of what the tags should keep off. Own ship is the first of the vessels.
+fn Plot.clutter(self, vessels: [Vessel], risks: [Risk]) -> Clutter {
   var room = Clutter()
   stern = sectors.Light.stern.sector()
   for relative in [0, stern.from, stern.to] {
-    direction = bearing.normalize(@frame.direction(situation.own.heading) + relative)
+    direction = bearing.normalize(@frame.direction(vessels[0].heading) + relative)
     room.add_line(svg.origin, svg.polar(direction, plot_radius), :guide)
   }
 
-  for target in situation.targets {
+  for target in vessels[1..] {
     at = @position(target)
     room.add_line(svg.origin, at, :guide)
     room.add_disc(at, target_band_radius + 3.0, :fringe)
     room.add_disc(at, target_fan_radius + 5.0, :guide)
   }
 
-  for vessel in situation.vessels() {
+  for vessel in vessels {
     at = @position(vessel)
     room.add_disc(at, hull_radius, :hull)
     room.add_line(at, at + @motion(vessel), :vector)

@@ -5,6 +5,7 @@ import ./drawn { Shape, all, only }
 import ./encounter { Margins }
 import ./model
 import ./samples { Sample }
+import ./scale { Range }
 
 test "both plots are true to the example, and to awkward scenes" {
   expect_true_plots(samples.named(each(samples.Name.all)))
@@ -28,6 +29,35 @@ test "both plots are true to any vessels" (
   expect_true_plots(Sample { situation: samples.scene_of(own, [a, b]), margins, limits })
 }
 
+test "with a range, both plots are true to the example, and to awkward scenes" {
+  range: Range = each(0.25, 2.3, 96)
+  expect_true_plots(Sample { ..samples.named(each(samples.Name.all)), range })
+}
+
+test "with a range, both plots are true to vessels inside the rim, on it and beyond" (seed: u64) {
+  sample = each(samples.scattered(seed), samples.converging(seed))
+  expect_true_plots(samples.around_the_rim(sample, seed))
+}
+
+test "with a range, both plots are true to any vessels" (
+  own: Vessel,
+  a: Vessel,
+  b: Vessel,
+  margins: Margins,
+  limits: Limits,
+  range: Range,
+) {
+  expect_true_plots(Sample { situation: samples.scene_of(own, [a, b]), margins, limits, range })
+}
+
+test "a vector that runs far past the rim is drawn, whichever way it points" {
+  own = Vessel { name: "A", east: 0.0, north: 0.0, heading: 450, course: 0, speed: 1000.0 }
+  (east, north, course) =
+    each((0.0, 0.25, 0), (0.25, 0.0, 900), (0.0, -0.25, 1800), (-0.25, 0.0, 2700))
+  situation = samples.scene_of(own, [Vessel { ..own, east, north, course }])
+  expect_true_plots(Sample { situation, margins: encounter.usual_margins, range: 0.25 })
+}
+
 fn expect_true_plots(sample: Sample) {
   shapes = sample.shapes()
   for (name, up) in [("north-up", 0), ("bow-up", sample.situation.own.heading)] {
@@ -39,7 +69,7 @@ fn expect_true_plots(sample: Sample) {
     panel.expect_vectors()
     panel.expect_risks()
     panel.expect_arrowheads_uncovered()
-    panel.expect_scene_fills_the_plot()
+    if sample.range is none { panel.expect_scene_fills_the_plot() }
     panel.expect_tags()
     panel.expect_compass()
   }
@@ -62,23 +92,41 @@ data Panel {
 fn read_panel(sample: Sample, sheet: [Shape], name: Str, up: F64) -> Panel {
   shapes = drawn.inside(sheet, name)
   sea = only(shapes, "circle")
-  (ring_miles, vector_hours) = read_note(only(sheet, "scale").words)
+  note = only(sheet, "scale").words
+  (ring_miles, vector_hours) = read_note(note, ending_of_note(sample))
+  ring_pixels = all(shapes, "ring")[0].number("r")
+  pixels_per_mile =
+    sample.range.map(range => sea.number("r") / F64(range)) else (ring_pixels / ring_miles)
+  expect (ring_miles * pixels_per_mile - ring_pixels).abs() < 0.006
   Panel {
     sample,
     shapes,
     up,
     middle: sea.origin,
     radius: sea.number("r"),
-    pixels_per_mile: all(shapes, "ring")[0].number("r") / ring_miles,
+    pixels_per_mile,
     vector_hours,
   }
 }
 
+// Returns what the note should say about the range, after its two usual sentences.
+fn ending_of_note(sample: Sample) -> Text {
+  range = sample.range else return ""
+  own = sample.situation.own
+  rest = match sample.situation.targets.count(target => not model.is_shown(own, target, range)) {
+    0 => "."
+    1 => ", and 1 target is beyond it."
+    beyond => ", and {beyond} targets are beyond it."
+  }
+
+  " The range is {F64(range)} NM{rest}"
+}
+
 // Returns the miles between rings, and the hours that a vector shows.
-fn read_note(note: Str) -> (F64, F64) {
+fn read_note(note: Str, ending: Str) -> (F64, F64) {
   ["Range", "rings", "are", miles, "NM", "apart.", "Vectors", "show", count, unit, ..] =
     note.words().list() else panic("an unknown note")
-  expect note.ends_with("{unit} of motion over the ground.")
+  expect note.ends_with("{unit} of motion over the ground.{ending}")
   expect unit.ends_with("s") == (count != "1")
   per_hour = match unit.trim_suffix("s") {
     "second" => 3600.0
@@ -104,7 +152,21 @@ fn Panel.place_of(self, vessel: Vessel) -> Point {
   @middle + miles * @pixels_per_mile
 }
 
-fn Panel.vessels(self) -> List<Vessel> { [@sample.situation.own] + @sample.situation.targets }
+// Returns the numbers of the targets that should be in the plot.
+fn Panel.numbers(self) -> List<Int> {
+  var numbers = List<Int>()
+  for index, target in @sample.situation.targets {
+    if model.is_shown(@sample.situation.own, target, @sample.range) { numbers.push(index + 1) }
+  }
+
+  numbers
+}
+
+fn Panel.targets(self) -> List<Vessel> {
+  @numbers().map(number => @sample.situation.targets[number - 1])
+}
+
+fn Panel.vessels(self) -> List<Vessel> { [@sample.situation.own] + @targets() }
 
 // Returns each vessel's shapes of one class, own ship's first.
 fn Panel.aboard(self, class: Str) -> List<Shape> {
@@ -202,10 +264,8 @@ fn Panel.expect_spokes(self, class: Str, angles: [F64]) {
 
 fn Panel.expect_lines_of_sight(self) {
   lines = all(@shapes, "sight")
-  expect lines.size == @sample.situation.targets.size
-  for index, target in @sample.situation.targets {
-    expect is_line(lines[index], @middle, @place_of(target))
-  }
+  expect lines.size == @targets().size
+  for index, target in @targets() { expect is_line(lines[index], @middle, @place_of(target)) }
 }
 
 // Returns where on the page her ground track takes a vessel, in the time that the note gives.
@@ -250,14 +310,15 @@ fn Panel.duty_of(self, target: Vessel) -> (Str, Int)? {
 // Just the targets with a risk are ringed, and have a line to their closest approach.
 fn Panel.expect_risks(self) {
   own = @sample.situation.own
-  risks = @sample.situation.targets.filter(target => @duty_of(target) is not none)
+  risks = @targets().filter(target => @duty_of(target) is not none)
   (rings, lines, ends) =
     (all(@shapes, "target/risk"), all(@shapes, "approach"), all(@shapes, "closest"))
   expect rings.size == risks.size and lines.size == risks.size and ends.size == risks.size
   for index, target in risks {
     (at, ring) = (@place_of(target), rings[index])
     expect is_at(ring.middle(), at) and ring.number("stroke-width") >= 4.0
-    expect 42.0 < ring.number("r") < @radius - (at - @middle).length()
+    expect ring.number("r") > 42.0
+    if @sample.range is none { expect ring.number("r") < @radius - (at - @middle).length() }
 
     miles = model.offset_after(own, target, model.closest_approach(own, target).1)
     closest = @middle + (@step(90.0, miles.x) + @step(0.0, miles.y)) * @pixels_per_mile
@@ -313,7 +374,7 @@ fn Panel.expect_tags(self) {
     if index == 0 {
       expect label.words == "own ship"
     } else {
-      expect name.words.starts_with("{index}. ")
+      expect name.words.starts_with("{@numbers()[index - 1]}. ")
       expect label.words == model.meeting(@sample.situation.own, vessel).label(@sample.margins)
     }
 

@@ -4,13 +4,21 @@ import ./approach { Limits, usual_limits }
 import ./bearing { Degrees }
 import ./drawn { Shape }
 import ./encounter { Margins, usual_margins }
+import ./scale { Range }
 import ./scene { Scene, Vessel }
 import ./scene_file
 import ./sheet
 
-pub data Sample { situation: Scene, margins: Margins, limits: Limits = usual_limits }
+pub data Sample {
+  situation: Scene,
+  margins: Margins,
+  limits: Limits = usual_limits,
+  range: Range? = none,
+}
 
-pub fn Sample.shapes(self) -> List<Shape> { drawn.read(sheet.draw(@situation, @margins, @limits)) }
+pub fn Sample.shapes(self) -> List<Shape> {
+  drawn.read(sheet.draw(@situation, @margins, @limits, @range))
+}
 
 const example: [u8] = embed "../examples/tideway.txt"
 const own_line = "own A: east 0, north 0, heading 301.7, course 280, speed 8\n"
@@ -96,6 +104,23 @@ pub fn converging(seed: u64) -> Sample {
     target.speed = own.speed + target.speed
   }
 
+  sample
+}
+
+// Gives a sample a range, and moves each target in or out along her bearing. About a third are then
+// exactly on the rim, a third inside it, and a third up to half as far again.
+pub fn around_the_rim(take sample: Sample, seed: u64) -> Sample {
+  var rng = random.new(~seed)
+  hundredths = (25.0 * 384.0.pow(rng.float())).to_int() else panic("it's from 25 to 9600")
+  own = copy sample.situation.own
+  for edit target in sample.situation.targets {
+    part = [1.0, 0.3 + 0.7 * rng.float(), 1.0 + 0.5 * rng.float()][rng.below(3)]
+    offset = own.offset_to(target).normalize_or_zero() * (part * F64(hundredths) / 100.0)
+    target.east = own.east + offset.x
+    target.north = own.north + offset.y
+  }
+
+  sample.range = scale.RangeMiles.units(hundredths)
   sample
 }
 

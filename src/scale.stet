@@ -30,7 +30,11 @@ pub data Scale {
 // The smallest interval is a fifth of `scene.least_range`, roughly.
 pub type RingMiles = Decimal(4)
 
-pub fn fit(situation: Scene) -> Scale {
+pub fn choose(situation: Scene, range: Range?) -> Scale {
+  if range is some(chosen) { at_range(chosen, situation) } else { fit(situation) }
+}
+
+fn fit(situation: Scene) -> Scale {
   own = situation.own
   vessels = situation.vessels()
 
@@ -54,7 +58,7 @@ pub fn fit(situation: Scene) -> Scale {
 }
 
 // The scene only has a say in how long a time the vectors show.
-pub fn at_range(range: Range, situation: Scene) -> Scale {
+fn at_range(range: Range, situation: Scene) -> Scale {
   miles = F64(range)
   Scale {
     pixels_per_mile: plot_radius / miles,
@@ -69,6 +73,12 @@ fn vector_time(vessels: [Vessel], longest_run: F64) -> Int {
   vector_times.last_where(seconds => {
     vessels.all(vessel => vessel.speed * hours(seconds) <= longest_run)
   }) else vector_times[0]
+}
+
+// Whether a target that's this many miles from own ship is in the picture.
+pub fn Scale.shows(self, miles: F64) -> Bool {
+  range = @range else return true
+  miles <= F64(range) + tie_allowance
 }
 
 pub fn Scale.pixels_per_knot(self) -> F64 { @pixels_per_mile * hours(@vector_seconds) }

@@ -1,4 +1,5 @@
 import ./scene { Knots, Miles }
+import ./scene_file
 
 const anchored = Vessel { name: "A", east: 0.0, north: 0.0, heading: 0, course: 0, speed: 0.0 }
 
@@ -59,3 +60,22 @@ test "with a range, vectors show the longest round time in which nobody runs ove
 
 expect scale_for(25, 0.0, 1000.0).vector_seconds == 1  // Even a second is too long here.
 expect scale_for(9600, 48.0, 48.1).vector_seconds == 1800
+
+test "a target exactly at the range is shown on every bearing, and one a little beyond isn't" {
+  range: Range = each(0.25, 1.1, 3, 96)
+  place = each("east 0, north 0", "east 1.7, north -0.3", "east 10700, north -10700")
+  var text = "own A: {place}, heading 0, course 0, speed 0\n"
+  for tenths in 0..3600 {
+    for miles in ["{range}", "{range}00001"] {
+      text.add(
+        "target B: bearing {tenths / 10}.{tenths % 10}, range {miles}, heading 0, course 0, speed 0\n"
+      )
+    }
+  }
+
+  situation = scene_file.parse(text)
+  chosen = choose(situation, range)
+  for index, target in situation.targets {
+    expect chosen.shows(situation.own.range_to(target)) == (index % 2 == 0)
+  }
+}

@@ -10,7 +10,7 @@ import ./lettering
 import ./palette
 import ./plot { Plot }
 import ./roster
-import ./scale
+import ./scale { Range, Scale }
 import ./scene { Scene }
 import ./sighting
 import ./svg { Font }
@@ -21,11 +21,12 @@ const inner_width = width - 2.0 * margin
 const key_top = 820.0
 const roster_top = 934.0
 
-pub fn draw(situation: Scene, margins: Margins, limits: Limits) -> Text {
+pub fn draw(situation: Scene, margins: Margins, limits: Limits, range: Range? = none) -> Text {
   sightings = sighting.sight_all(situation, margins, limits)
-  fitted = scale.fit(situation)
-  north_up = Plot { frame: frame.north_up(situation.own), scale: fitted, band: margins.band }
-  bow_up = Plot { frame: frame.bow_up(situation.own), scale: fitted, band: margins.band }
+  plot_scale = scale.choose(situation, range)
+  beyond = sightings.count(seen => not plot_scale.shows(seen.range))
+  north_up = Plot { frame: frame.north_up(situation.own), scale: plot_scale, band: margins.band }
+  bow_up = Plot { frame: frame.bow_up(situation.own), scale: plot_scale, band: margins.band }
   bow_up_heading = "Own ship's frame: bow up, heading {bearing.show(situation.own.heading)}"
 
   listing = roster.draw(situation, sightings, margins, inner_width)
@@ -37,7 +38,7 @@ pub fn draw(situation: Scene, margins: Margins, limits: Limits) -> Text {
       lettering.fit(situation.title, title_font, inner_width),
       title_font,
     ),
-    svg.text("scale", vec2(margin, 76.0), scale_note(fitted), Font {
+    svg.text("scale", vec2(margin, 76.0), scale_note(plot_scale, beyond), Font {
       color: palette.faint_ink,
       size: 15,
     }),
@@ -58,16 +59,21 @@ pub fn draw(situation: Scene, margins: Margins, limits: Limits) -> Text {
   file.xml()
 }
 
-fn scale_note(fitted: scale.Scale) -> Text {
-  seconds = fitted.vector_seconds
+// `beyond` is the number of targets that are left out of the plots.
+fn scale_note(plot_scale: Scale, beyond: Int) -> Text {
+  seconds = plot_scale.vector_seconds
   time = if seconds < 60 {
     seconds.with_noun("second", "seconds")
   } else {
     (seconds / 60).with_noun("minute", "minutes")
   }
 
-  rings = fitted.ring_miles.text().without_trailing_zeros()
-  "Range rings are {rings} NM apart. Vectors show {time} of motion over the ground."
+  rings = plot_scale.ring_miles.text().without_trailing_zeros()
+  note = "Range rings are {rings} NM apart. Vectors show {time} of motion over the ground."
+  range = plot_scale.range else return note
+  reach = "The range is {range.text().without_trailing_zeros()} NM"
+  if beyond == 0 { return "{note} {reach}." }
+  "{note} {reach}, and {beyond.with_noun("target is", "targets are")} beyond it."
 }
 
 fn panel(class: Str, x: F64, heading: Str, picture: Html) -> Html {

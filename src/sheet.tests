@@ -382,3 +382,34 @@ test "each sample in the key is beside its own name, and the band is as wide as 
 
   expect all(shapes, "key/entry/band")[0].spans(92.5, 132.5)
 }
+
+fn shapes_at(range: Range, text: Str) -> List<Shape> {
+  drawn.read(draw(scene_file.parse(text), usual_margins, usual_limits, range))
+}
+
+test "a target beyond the range has no mark in either plot, and keeps her row and her number" {
+  ferry = "target Ferry: bearing 100, range 3.004, heading 280, course 280, speed 12"
+  text = tideway.replace("target", "{ferry}\ntarget").replace("east 4, north 5", "east 2, north 2")
+  (shapes, without_her) = (shapes_at(3, text), shapes_at(3, text.replace(ferry, "")))
+  for (panel, _) in panels {
+    expect drawn.words(shapes, "{panel}/tag/name") == ["Osprey", "2. Tern"]
+    (found, wanted) = (drawn.inside(shapes, panel), drawn.inside(without_her, panel))
+    expect found.map(shape => (shape.origin, shape.tag))
+      == wanted.map(shape => (shape.origin, shape.tag))
+  }
+
+  expect drawn.words(shapes, "roster/row/vessel") == ["Osprey", "1. Ferry", "2. Tern"]
+  expect drawn.words(shapes, "roster/row/gives_way")[0] == "own"
+  expect drawn.inside(shapes, "roster") == drawn.inside(shapes_of(text), "roster")
+}
+
+test "the note states the range, and how many targets are beyond it" {
+  (range, ending): (Range, Str) = each(
+    (10, "The range is 10 NM."),
+    (3, "The range is 3 NM."),
+    (2.8, "The range is 2.8 NM, and 1 target is beyond it."),
+    (0.25, "The range is 0.25 NM, and 5 targets are beyond it."),
+  )
+  note = only(shapes_at(range, five_meetings.utf8_lossy()), "scale").words
+  expect note.ends_with("of motion over the ground. {ending}")
+}
