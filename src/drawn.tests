@@ -7,27 +7,43 @@ pub data Shape {
   path: Text,
   tag: html.Tag,
   words: Text = "",
-  origin: Vec2<F64>,  // on the page
-  turn: F64,          // in degrees clockwise
+  origin: Vec2<F64>,   // on the page
+  turn: F64,           // in degrees clockwise
+  clip: Disc? = none,  // the only part of the page where it shows
 }
+
+pub data Disc { middle: Vec2<F64>, radius: F64 }
 
 pub fn read(diagram: Str) -> List<Shape> {
   check_nesting(diagram)
   var shapes = List<Shape>()
-  var open: List<(Text, Vec2<F64>, F64)> = [("", vec2(0.0, 0.0), 0.0)]
+  var open: List<(Text, Vec2<F64>, F64, Disc?)> = [("", vec2(0.0, 0.0), 0.0, none)]
   for token in html.tokens(diagram) {
-    (around, origin, turn) = open.last() else panic("a group was closed twice")
+    (around, origin, turn, clip) = open.last() else panic("a group was closed twice")
     match token {
       :start(tag) => {
         check_attributes(tag)
         path = "{around}/{tag.get("class") else tag.name}".trim_prefix("/")
-        if tag.name == "g" {
+        if tag.get("clip-path") is some(link) {
+          // A group that only clips isn't part of any path.
+          if clip is not none { panic("a shape is clipped twice") }
+          open.push(
+            (around, origin, turn, Disc { middle: origin, radius: clip_radius(shapes, link) })
+          )
+        } else if tag.name == "g" {
           (x, y, more) = read_transform(tag.get("transform") else "")
-          group = Shape { path, tag, origin: origin + turned(vec2(x, y), turn), turn: turn + more }
-          open.push((path, group.origin, group.turn))
+          group = Shape {
+            path,
+            tag,
+            origin: origin + turned(vec2(x, y), turn),
+            turn: turn + more,
+            clip,
+          }
+
+          open.push((path, group.origin, group.turn, clip))
           shapes.push(group)
         } else {
-          shapes.push(Shape { path, tag, origin, turn })
+          shapes.push(Shape { path, tag, origin, turn, clip })
         }
       }
       :end(name) => if name == "g" { _ = open.pop() }
@@ -37,6 +53,16 @@ pub fn read(diagram: Str) -> List<Shape> {
   }
 
   shapes
+}
+
+// Returns the radius of the circle that a link such as url(#rim) names.
+fn clip_radius(shapes: [Shape], link: Str) -> F64 {
+  at = shapes.find_where(shape => shape.tag.get("id") is some(id) and link == "url(#{id})")
+    else panic("{link} isn't defined")
+  (outline, circle) = (shapes[at].tag, shapes[at + 1])
+  expect outline.name == "clippath" and not outline.is_self_closing
+  expect circle.tag.name == "circle" and circle.tag.attributes.size == 1
+  circle.number("r")
 }
 
 // A browser shows an error in place of the whole picture if one element isn't closed.
@@ -58,6 +84,11 @@ const known_attributes = """
   """
 
 fn check_attributes(tag: html.Tag) {
+  if tag.attributes is [(name, _)]
+      and (tag.name[..], name[..]) is ("g", "clip-path") | ("clippath", "id") {
+    return
+  }
+
   for (name, _) in tag.attributes {
     if tag.name == "g" and name is not "class" | "transform" { panic("a group has {name}") }
     if tag.name != "g" and not known_attributes.words().has(name) { panic("{name} is unknown") }

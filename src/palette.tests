@@ -1,6 +1,7 @@
 // A mark that's in the right place still has to show, and in the color that gives it its meaning.
 import ./drawn { Shape, all, only }
 import ./samples
+import ./scale
 
 fn example() -> List<Shape> { samples.named(:tideway).shapes() }
 
@@ -76,7 +77,9 @@ test "the words outside the plots show too" {
 }
 
 test "nothing is hidden by what's drawn over it" {
-  shapes = drawn.inside(example(), each("north-up", "bow-up"))
+  range: scale.Range? = each(none, some(3))
+  sheet = samples.Sample { ..samples.named(:tideway), range }.shapes()
+  shapes = drawn.inside(sheet, each("north-up", "bow-up"))
   for (under, over) in [
     ("own/stern", "own/band"),
     ("own/band", "target/green"),

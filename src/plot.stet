@@ -29,35 +29,48 @@ pub fn Plot.draw(self, situation: Scene, sightings: [Sighting]) -> Html {
   own = situation.own
   contacts = @contacts(situation, sightings)
   vessels = [own] + contacts.map(contact => contact.vessel)
-  targets = vessels[1..]
   risks = @risks(contacts)
   var picture: Html = "<circle r='{plot_radius}' fill='{palette.sea}'/>\n"
   picture.add(@range_rings())
   picture.add(@compass())
-  picture.add(@aboard("own", own, @own_fan(own.kind)))
-
-  for risk in risks {
-    picture.add(svg.group("target", risk.now, symbols.risk_ring(risk_radius, 5.0)))
-  }
-
-  fans = Kind.all.map(kind => @target_fan(kind))
-  for target in targets {
-    picture.add(@aboard("target", target, fans[Int(target.kind)]))
-  }
-
-  for target in targets { picture.add(@line_of_sight(target)) }
-  for risk in risks { picture.add(symbols.approach_line(risk.now, risk.closest)) }
-  for vessel in vessels { picture.add(@track(vessel, @arrow(vessel).shaft)) }
+  picture.add(@cut_at_rim(@under_hulls(vessels, risks)))
   for contact in contacts {
     color = palette.of_label(contact.seen.label)
     picture.add(@aboard("target", contact.vessel, symbols.hull(color)))
   }
 
   picture.add(@aboard("own", own, symbols.hull(palette.own_hull)))
-  for risk in risks { picture.add(symbols.closest_point(risk.closest)) }
-  for vessel in vessels { picture.add(@track(vessel, @arrow(vessel).head)) }
+  picture.add(@cut_at_rim(@over_hulls(vessels, risks)))
   picture.add(@tags(own, contacts, @clutter(vessels, risks)))
   picture
+}
+
+// Own ship is the first of the vessels.
+fn Plot.under_hulls(self, vessels: [Vessel], risks: [Risk]) -> Html {
+  (own, targets) = (vessels[0], vessels[1..])
+  var marks = @aboard("own", own, @own_fan(own.kind))
+  for risk in risks {
+    marks.add(svg.group("target", risk.now, symbols.risk_ring(risk_radius, 5.0)))
+  }
+
+  fans = Kind.all.map(kind => @target_fan(kind))
+  for target in targets { marks.add(@aboard("target", target, fans[Int(target.kind)])) }
+  for target in targets { marks.add(@line_of_sight(target)) }
+  for risk in risks { marks.add(symbols.approach_line(risk.now, risk.closest)) }
+  for vessel in vessels { marks.add(@track(vessel, @arrow(vessel).shaft)) }
+  marks
+}
+
+fn Plot.over_hulls(self, vessels: [Vessel], risks: [Risk]) -> Html {
+  var marks: Html = ""
+  for risk in risks { marks.add(symbols.closest_point(risk.closest)) }
+  for vessel in vessels { marks.add(@track(vessel, @arrow(vessel).head)) }
+  marks
+}
+
+// A fitted scale leaves nothing to cut off.
+fn Plot.cut_at_rim(self, take marks: Html) -> Html {
+  if @scale.range is none { marks } else { svg.clip(marks) }
 }
 
 // A target that's in the picture. She has her number in the table, whoever else is left out.

@@ -70,6 +70,7 @@ fn expect_true_plots(sample: Sample) {
     panel.expect_risks()
     panel.expect_arrowheads_uncovered()
     if sample.range is none { panel.expect_scene_fills_the_plot() }
+    panel.expect_cut_at_the_rim()
     panel.expect_tags()
     panel.expect_compass()
   }
@@ -363,6 +364,23 @@ fn Panel.expect_scene_fills_the_plot(self) {
   ])
   expect reaches.all(reach => reach < @radius)
   expect @vessels().size == 1 or reaches.any(reach => reach > 0.9 * @radius)
+}
+
+// With a range, each mark stops at the rim, but for the hulls, the tags and what's around the plot.
+// Without one, nothing is cut.
+fn Panel.expect_cut_at_the_rim(self) {
+  rim = drawn.Disc { middle: @middle, radius: @radius }
+  for shape in @shapes.filter(shape => shape.tag.name != "g") {
+    is_whole = @sample.range is none
+      or shape.path.starts_with("tag/")
+      or shape.path is "own/hull" | "target/hull" | "leader" | "circle" | "ring"
+      or shape.path is "caption" | "tick" | "north" | "degrees"
+    expect shape.clip == if is_whole { none } else { some(rim) }
+  }
+
+  for leader in all(@shapes, "leader") {
+    expect leader.corners().all(corner => (corner - @middle).length() < @radius + 0.06)
+  }
 }
 
 fn Panel.expect_tags(self) {

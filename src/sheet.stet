@@ -32,6 +32,7 @@ pub fn draw(situation: Scene, margins: Margins, limits: Limits, range: Range? = 
   listing = roster.draw(situation, sightings, margins, inner_width)
   title_font = Font { color: palette.ink, size: 28, weight: :bold }
   body: List<Html> = [
+    if range is none { "" } else { svg.define_clip(scale.plot_radius) },
     svg.text(
       "title",
       vec2(margin, 50.0),

@@ -413,3 +413,29 @@ test "the note states the range, and how many targets are beyond it" {
   note = only(shapes_at(range, five_meetings.utf8_lossy()), "scale").words
   expect note.ends_with("of motion over the ground. {ending}")
 }
+
+test "with a range, no tag hides another or a hull, though vessels are on the rim" (seed: u64) {
+  sample = each(samples.scattered(seed), samples.converging(seed))
+  expect_tags_apart(samples.around_the_rim(sample, seed).shapes())
+}
+
+test "hulls and the largest tags are whole and on the page, even if the rim is crowded" {
+  var text = "own A: east 0, north 0, heading 7, course 0, speed 0, kind sailing\n"
+  for index in 0..72 {
+    (direction, back) = (index * 5, (index * 5 + 180) % 360)
+    text.add(
+      "target {"W".repeat(40)}: bearing {direction}, range 1, heading {back}, course {back}, speed 9, kind sailing\n"
+    )
+  }
+
+  shapes = shapes_at(1, text)
+  (top, bottom) = (only(shapes, "scale").place().y, only(shapes, "key/card").place().y)
+  for (panel, _) in panels {
+    (cards, outlines) = (all(shapes, "{panel}/tag/card"), hulls(shapes, panel))
+    expect cards.size == 73 and outlines.size == 73
+    expect (cards + outlines).all(shape => shape.clip is none)
+    corners = outlines.flat_map(hull => hull.corners())
+      + cards.flat_map(card => [card.place(), card.place() + size_of(card)])
+    expect corners.all(corner => 0.0 < corner.x < width and top < corner.y < bottom)
+  }
+}

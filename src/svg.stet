@@ -65,3 +65,9 @@ pub fn text(class: Str, at: Point, words: Str, font: Font, anchor: Anchor = :sta
 pub fn group(class: Str, at: Point, content: Html, turn: Bearing = 0) -> Html {
   "<g class='{class}' transform='translate({pair(at)}) rotate({bearing.Degrees.units(turn)})'>\n{content}</g>\n"
 }
+
+// Defines a disc around the origin, for `clip`. A file needs it just once.
+pub fn define_clip(radius: F64) -> Html { "<clipPath id='rim'><circle r='{radius}'/></clipPath>\n" }
+
+// Draws only the part of `content` that's within that disc's radius of its own origin.
+pub fn clip(content: Html) -> Html { "<g clip-path='url(#rim)'>\n{content}</g>\n" }
