@@ -5,6 +5,7 @@ import system
 import ./answer_key
 import ./approach { CpaLimit, TcpaLimit, usual_limits }
 import ./encounter { usual_margins }
+import ./scale { Range }
 import ./scene_file
 import ./sectors { Margin }
 import ./sheet
@@ -19,12 +20,13 @@ import ./sheet
 //   target Skua: bearing 157.5, range 2, heading 020, course 030, speed 18, kind fishing
 data Options {
   scene: cli.FileOrDash?,
-  out: cli.FileOrDash?,                     // save the output here, and don't print it
-  table: Bool,                              // give an answer key in plain text, and not the diagram
-  band: Margin = usual_margins.band,        // the doubt on each side of 22.5 degrees abaft the beam
+  out: cli.FileOrDash?,  // save the output here, and don't print it
+  table: Bool,  // give an answer key in plain text, and not the diagram
+  band: Margin = usual_margins.band,  // the doubt on each side of 22.5 degrees abaft the beam
   head_on: Margin = usual_margins.head_on,  // how far off each bow is still nearly ahead
-  cpa: CpaLimit = usual_limits.cpa,         // a risk of collision comes this near, or nearer
-  tcpa: TcpaLimit = usual_limits.tcpa,      // and does so this soon, or sooner
+  cpa: CpaLimit = usual_limits.cpa,  // a risk of collision comes this near, or nearer
+  tcpa: TcpaLimit = usual_limits.tcpa,  // and does so this soon, or sooner
+  range: Range?,  // how far both plots reach, from 0.25 to 96. Targets beyond it aren't plotted
 }
 
 Options is cli.Cli {
@@ -33,7 +35,8 @@ Options is cli.Cli {
   band as "--band DEGREES",
   head_on as "--head-on DEGREES",
   cpa as "--cpa MILES",
-  tcpa as "--tcpa MINUTES"
+  tcpa as "--tcpa MINUTES",
+  range as "--range MILES"
 }
 
 // Nothing is printed or saved unless the whole scene was read without a mistake.
@@ -69,7 +72,7 @@ fn run(options: Options) {
   (what, output) = if options.table {
     ("answer key", answer_key.write(situation, margins, limits))
   } else {
-    ("diagram", sheet.draw(situation, margins, limits))
+    ("diagram", sheet.draw(situation, margins, limits, options.range))
   }
 
   save(output, out, text) catch io.Error(e) {

@@ -299,3 +299,86 @@ test "an answer key is saved with the same care as a diagram" with scenarios {
 test "whatever fails, the saved answer key is the old file or the new one" with scenarios {
   with_tool(() => check_all_or_nothing("--table in -o old.svg"))
 }
+
+const close_quarters = """
+  title Close quarters
+  own Osprey: east 0, north 0, heading 000, course 000, speed 12
+  target Tern: bearing 045, range 1.5, heading 270, course 270, speed 12
+  target Skua: bearing 180, range 3, heading 000, course 000, speed 15
+  """
+
+test "--range 3 puts Tern halfway to the rim, and Skua on it" with scenarios {
+  with_tool(() => {
+    write_file("near.txt", close_quarters)
+    expect run_command("near.txt --range 3 --out near.svg") == CommandResult {}
+    shapes = drawn.read(read_file("near.svg") else panic("it wasn't saved"))
+    expect drawn.only(shapes, "scale").words
+      == "Range rings are 1 NM apart. Vectors show 6 minutes of motion over the ground. The range is 3 NM."
+    for panel in ["north-up", "bow-up"] {
+      sea = drawn.only(shapes, "{panel}/circle")
+      parts = drawn.all(shapes, "{panel}/target/hull")
+        .map(hull => ((hull.origin - sea.origin).length() / sea.number("r")).to_fixed(4))
+      expect parts == ["0.5000", "1.0000"]
+    }
+  })
+}
+
+test "--range takes hundredths of a mile from 0.25 to 96, read as --cpa is" with scenarios {
+  with_tool(() => {
+    for value in ["0.25", "0.250", ".5", "96"] {
+      expect run_command("in --range {value}").exit_code == 0
+    }
+
+    for value in "0.24 96.01 1.505 0 -3 far NaN".words() {
+      refused = run_command("--range {value} {each("", "--table")}", input: close_quarters)
+      expect refused.exit_code == 2 and refused.stdout == "" and refused.stderr.contains("--range")
+    }
+
+    expect run_command("--help").stdout.contains("--range MILES")
+  })
+}
+
+test "--range goes with the other options, and doesn't hide a mistake" with scenarios {
+  with_tool(() => {
+    options = "in --band 10 --head-on 3 --cpa 0.25 --tcpa 30"
+    (fitted, chosen) = (run_command(options), run_command("{options} --range 2.2"))
+    expect chosen.stdout.contains("The range is 2.2 NM, and 1 target is beyond it.")
+    for part in ["key", "roster"] {
+      expect drawn.inside(drawn.read(chosen.stdout), part)
+        == drawn.inside(drawn.read(fitted.stdout), part)
+    }
+
+    scene = """
+      own Osprey: east 0, north 0, heading 000, course 000, speed 12
+      target Tern: bearing 045, range 1.5, heading 270, course 270
+      """
+    expect run_command("--range {each("3", "1")}", input: scene)
+      == refusal(1, "line 2: speed is missing")
+  })
+}
+
+test "the answer key is the same at any range, even for targets beyond it" with scenarios {
+  rows = """
+    1 | Tern | 1.50 | closing | 045.0 | 315.0 | crossing | 0.00 | 5.3 | own | 15
+    2 | Skua | 3.00 | closing | 180.0 | 000.0 | overtaking | 0.00 | 60.0 | target | 13
+    """
+  expect_key(each("", "--range 3", "--range 0.25"), close_quarters, rows)
+}
+
+test "the answer key at the least range" with scenarios {
+  scene = """
+    own Launch: east 0, north 0, heading 090, course 090, speed 6
+    target Dinghy: east 0.2, north 0, heading 270, course 270, speed 4, kind sailing
+    """
+  row = "1 | Dinghy | 0.20 | closing | 000.0 | 000.0 | head-on | 0.00 | 1.2 | own | 18"
+  expect_key("--range 0.25", scene, row)
+}
+
+test "the answer key at the greatest range" with scenarios {
+  scene = """
+    own Osprey: east 0, north 0, heading 000, course 000, speed 12
+    target Tanker: east 0.5, north 40, heading 180, course 180, speed 18
+    """
+  row = "1 | Tanker | 40.00 | closing | 000.7 | 000.7 | head-on | 0.50 | 80.0 | both | 14"
+  expect_key("--range 96 --tcpa 90", scene, row)
+}
