@@ -77,6 +77,18 @@ fn Plot.cut_at_rim(self, take marks: Html) -> Html {
 data Contact { number: Int, vessel: Vessel, seen: Sighting }
 
 fn Plot.contacts(self, situation: Scene, sightings: [Sighting]) -> List<Contact> {
+  // No target within the range is lost, and none is given another's number or findings.
+  claim every index, seen in sightings {
+    if @scale.shows(seen.range) { result.any(contact => contact.number == index + 1) }
+  }
+
+  claim every contact in result {
+    1 <= contact.number <= sightings.size
+      and identical(contact.vessel, situation.targets[contact.number - 1])
+      and identical(contact.seen, sightings[contact.number - 1])
+      and @scale.shows(contact.seen.range)
+  }
+
   var contacts = List<Contact>()
   for index, seen in sightings {
     if not @scale.shows(seen.range) { continue }

@@ -31,6 +31,12 @@ pub data Scale {
 pub type RingMiles = Decimal(4)
 
 pub fn choose(situation: Scene, range: Range?) -> Scale {
+  // The rim is at the range that was chosen, whatever is in the scene.
+  claim result.range == range
+  claim if range is some(chosen) {
+    (result.pixels_per_mile * F64(chosen) - plot_radius).abs() <= 1e-9
+  }
+
   if range is some(chosen) { at_range(chosen, situation) } else { fit(situation) }
 }
 
@@ -77,6 +83,15 @@ fn vector_time(vessels: [Vessel], longest_run: F64) -> Int {
 
 // Whether a target that's this many miles from own ship is in the picture.
 pub fn Scale.shows(self, miles: F64) -> Bool {
+  // Rounding never loses a target that's at the range, and none is shown from 2 mm beyond it.
+  claim if @range is some(chosen) {
+    if miles <= F64(chosen) + 1e-10 { result }
+  } else {
+    result
+  }
+
+  claim if @range is some(chosen) and result { miles < F64(chosen) + 1e-6 }
+
   range = @range else return true
   miles <= F64(range) + tie_allowance
 }
@@ -94,6 +109,15 @@ fn ring_interval(radius_miles: F64) -> RingMiles {
     }
 
     power = power * 10
+  }
+}
+
+// Sheets that are given one range can be laid over each other, whatever their scenes.
+pub proof fn one_range_gives_one_scale(range: Range, a: Scene, b: Scene) {
+  claim if choose(a, range) returns first {
+    if choose(b, range) returns second {
+      first.pixels_per_mile == second.pixels_per_mile and first.ring_miles == second.ring_miles
+    }
   }
 }
 

@@ -22,6 +22,14 @@ const key_top = 820.0
 const roster_top = 934.0
 
 pub fn draw(situation: Scene, margins: Margins, limits: Limits, range: Range? = none) -> Text {
+  // With a range, no plot is drawn to any other scale.
+  claim before Plot.draw(drawn, _, _) {
+    drawn.scale.range == range
+      and if range is some(chosen) {
+        (drawn.scale.pixels_per_mile * F64(chosen) - scale.plot_radius).abs() <= 1e-9
+      }
+  }
+
   sightings = sighting.sight_all(situation, margins, limits)
   plot_scale = scale.choose(situation, range)
   beyond = sightings.count(seen => not plot_scale.shows(seen.range))
