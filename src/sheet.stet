@@ -81,8 +81,11 @@ fn scale_note(plot_scale: Scale, beyond: Int) -> Text {
   note = "Range rings are {rings} NM apart. Vectors show {time} of motion over the ground."
   range = plot_scale.range else return note
   reach = "The range is {range.text().without_trailing_zeros()} NM"
-  if beyond == 0 { return "{note} {reach}." }
-  "{note} {reach}, and {beyond.with_noun("target is", "targets are")} beyond it."
+  match beyond {
+    0 => "{note} {reach}."
+    1 => "{note} {reach}, and 1 target is beyond it."
+    else => "{note} {reach}, and {beyond} targets are beyond it."
+  }
 }
 
 fn panel(class: Str, x: F64, heading: Str, picture: Html) -> Html {
