@@ -96,5 +96,6 @@
 - A target beyond the range has no mark in either plot, even if her sectors, her vector or her line
   to a closest approach would reach into it. Her speed still counts for the vectors' time.
 - Sectors, risk rings, vectors and lines are cut off at the rim, so a vessel that's on the rim and
-  moving outward shows no vector. Hulls and tags stay whole, and on the page.
+  moving outward shows no vector. Hulls and tags stay whole, and on the page. There's less room at
+  the rim, so a few large tags that are bunched there can overlap.
 - The note under the title states the range, and how many targets are beyond it, if any are.
