@@ -57,3 +57,66 @@ I tried these gaps, most of which README.md or NOTES.md names. Each could mislea
   line, her speed is 1 and not 16, and her risk is gone.
 - **`--out` only protects an exact copy of the scene.** `grep -v Tern s.txt | tmp/main --out s.txt
   --table` replaces s.txt with the answer key, and exits with 0. Any other scene's file is replaced too.
+
+## 2027-01-07, at b963bb1
+
+One bug: a tag can point at the wrong vessel. The review above checked the figures, so I looked at
+whether the picture can be read. I didn't try its findings again, and the code hasn't changed since.
+
+### What I tried
+- 32,000 sheets of one to five targets, most of them bunched, with and without `--range 3`. I
+  measured where each tag's leader ends and what covers it, and looked at eight sheets in Chromium.
+- Text as Chromium sets it, with long names in Latin, Greek, Cyrillic and Arabic, beside very long
+  figures. Only a name made of the digraph Ǆ overflowed, which I don't count.
+- A title with every Unicode character but the line breaks. The SVG is still well formed.
+- Odd and repeated options, names that resemble fields, and a sheet inside a web page.
+- Eight runs at once onto one `--out` file, and a write that fails partway. The file is whole, or is
+  left as it was. A sheet of 50,000 targets takes 11 seconds.
+
+### Bugs
+**1. A tag can point at another vessel, and so give her the wrong name, label or duty.** The sheet's
+table and the answer key are right. Give no options.
+
+    own Osprey: east 0, north 0, heading 000, course 000, speed 10
+    target Tern: bearing 210, range 2, heading 000, course 000, speed 15
+    target Skua: bearing 220, range 2, heading 340, course 340, speed 20
+
+- Right: a reader can tell that the tag "2. Skua" belongs to the hull on 220. SPEC.md asks for clear
+  pictures that label each target, and a hull has no name or number but her tag's.
+- Seen: in both plots, Skua's leader ends on Tern's hull, 5 pixels from its middle and 38 from
+  Skua's. So both tags point at Tern, one with "target gives way" and one without, and none at Skua.
+  The two hulls are the same color, and most of the plot is empty.
+
+With `--range 3`, these tags seem to have changed places:
+
+    own Osprey: east 0, north 0, heading 295, course 295, speed 10
+    target Tern: bearing 150, range 2.5, heading 300, course 300, speed 13
+    target Skua: bearing 140, range 2.5, heading 100, course 100, speed 8
+    target Gannet: bearing 140, range 3, heading 345, course 345, speed 13
+
+- Right: "target gives way" points at Tern, who is the only risk, in both plots.
+- Seen: in the bow-up plot it points at Skua, whose range is opening. In the north-up plot, Skua's
+  tag points at Tern.
+
+A leader can also end under another tag. Give no options.
+
+    own Osprey: east 0, north 0, heading 210, course 210, speed 16
+    target Pride of Canterbury: bearing 130, range 0.5, heading 305, course 305, speed 14
+    target Maersk Edinburgh: bearing 165, range 0.5, heading 020, course 020, speed 17
+
+- Right: the vessel on 165 is seen to have "both give way".
+- Seen: in the north-up plot, the other's tag, "target gives way", lies on her sectors beside her
+  hull. Her own tag is farther off, and its leader goes under that one and doesn't come out.
+
+In 130 of 7,157 sheets with three to five targets, a leader ended within 14 pixels of the middle of
+another target, whose label or duty differed. With two targets, it was 9 of 20,000. The last ticket
+asked that sheets without `--range` stay as they were, and a fix would move some of their tags.
+
+### For the owner to decide
+- **With `--range`, a fast vessel near the rim can look stopped.** With `--range 3`, a target at
+  `bearing 090, range 2.8, heading 090, course 090, speed 15` has a stub of a few pixels and no
+  arrowhead. At range 3 she has no vector, just like a stopped one. The ticket asks for the cut, and
+  the table gives her speed, but nothing in the plots says that a vector was cut.
+- **Sheets that are pasted into one web page can lose the cut at the rim.** If the first `--range`
+  sheet is hidden by `display: none`, as a slide may be, Chromium draws the next one's sectors and
+  vectors past the rim, over the compass figures. A sheet that's opened by itself is right.
