@@ -6,6 +6,7 @@ import ./encounter { Margins }
 import ./model
 import ./samples { Sample }
 import ./scale { Range }
+import ./scene_file
 
 test "both plots are true to the example, and to awkward scenes" {
   expect_true_plots(samples.named(each(samples.Name.all)))
@@ -58,10 +59,53 @@ test "a vector that runs far past the rim is drawn, whichever way it points" {
   expect_true_plots(Sample { situation, margins: encounter.usual_margins, range: 0.25 })
 }
 
+test "a tag points at her own vessel, and not at the one beside her" {
+  expect_clear_tags(written("""
+    own Osprey: east 0, north 0, heading 000, course 000, speed 10
+    target Tern: bearing 210, range 2, heading 000, course 000, speed 15
+    target Skua: bearing 220, range 2, heading 340, course 340, speed 20
+    """))
+}
+
+test "three tags that are bunched at the rim don't change places" {
+  sample = written("""
+    own Osprey: east 0, north 0, heading 295, course 295, speed 10
+    target Tern: bearing 150, range 2.5, heading 300, course 300, speed 13
+    target Skua: bearing 140, range 2.5, heading 100, course 100, speed 8
+    target Gannet: bearing 140, range 3, heading 345, course 345, speed 13
+    """)
+  expect_clear_tags(Sample { ..sample, range: 3 })
+}
+
+test "a wide tag keeps off her neighbor's sectors and leader" {
+  expect_clear_tags(written("""
+    own Osprey: east 0, north 0, heading 210, course 210, speed 16
+    target Pride of Canterbury: bearing 130, range 0.5, heading 305, course 305, speed 14
+    target Maersk Edinburgh: bearing 165, range 0.5, heading 020, course 020, speed 17
+    """))
+}
+
+fn written(text: Str) -> Sample {
+  Sample { situation: scene_file.parse(text), margins: encounter.usual_margins }
+}
+
+fn expect_clear_tags(sample: Sample) {
+  for panel in both_panels(sample, sample.shapes()) {
+    panel.expect_tags_clear()
+    panel.expect_leaders_end_at_hulls()
+  }
+}
+
+fn both_panels(sample: Sample, sheet: [Shape]) -> List<Panel> {
+  [
+    read_panel(sample, sheet, "north-up", 0.0),
+    read_panel(sample, sheet, "bow-up", degrees(sample.situation.own.heading)),
+  ]
+}
+
 fn expect_true_plots(sample: Sample) {
   shapes = sample.shapes()
-  for (name, up) in [("north-up", 0), ("bow-up", sample.situation.own.heading)] {
-    panel = read_panel(sample, shapes, name, degrees(up))
+  for panel in both_panels(sample, shapes) {
     panel.expect_rings()
     panel.expect_hulls()
     panel.expect_sectors()
@@ -420,6 +464,53 @@ fn Panel.expect_tags(self) {
     color = @aboard("hull")[index].tag.get("fill")
     expect card.tag.get("fill") == color and leader.tag.get("stroke") == color
   }
+}
+
+fn Panel.expect_leaders_end_at_hulls(self) {
+  leaders = all(@shapes, "leader")
+  for index, hull in @aboard("hull") { expect covers(hull, leaders[index].corners()[0]) }
+}
+
+// No tag or leader touches another vessel's hull or tag, and no tag lies on another target's
+// sectors or bands.
+fn Panel.expect_tags_clear(self) {
+  (hulls, leaders) = (@aboard("hull"), all(@shapes, "leader"))
+  cards = all(@shapes, "tag/card").map(outline_of)
+  for index, card in cards {
+    leader = leaders[index].corners()
+    for other, hull in hulls {
+      if other == index { continue }
+      expect gap_between(leader, hull.corners()) > 1.0
+      expect gap_between(leader, cards[other]) > 1.0
+      expect gap_between(card, hull.corners()) > 0.0 and gap_between(card, cards[other]) > 0.0
+      if other == 0 { continue }
+      nearest = hull.origin.max(card[0]).min(card[2])
+      expect (nearest - hull.origin).length() > all(@shapes, "target/band")[0].arc_radius()
+    }
+  }
+}
+
+// Returns a card's corners, clockwise from the top left.
+fn outline_of(card: Shape) -> List<Point> {
+  size = vec2(card.number("width"), card.number("height"))
+  [vec2(0.0, 0.0), vec2(1.0, 0.0), vec2(1.0, 1.0), vec2(0.0, 1.0)].map(
+    part => card.place() + size.times(part)
+  )
+}
+
+// Returns the width of the widest strip that runs between two convex outlines, along a side of
+// either. It's negative if they overlap.
+fn gap_between(a: [Point], b: [Point]) -> F64 {
+  var widest = -F64.infinity()
+  for (near, far) in [(a, b), (b, a)] {
+    for index, corner in near {
+      along = (near[(index + 1) % near.size] - corner).normalize() else continue
+      outside = far.map(point => (point - corner).cross(along)).min() else panic("it has corners")
+      widest = max(widest, outside)
+    }
+  }
+
+  widest
 }
 
 // A tag says who gives way just if there's a risk, on a strip below the label.
