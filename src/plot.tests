@@ -85,6 +85,26 @@ test "a wide tag keeps off her neighbor's sectors and leader" {
     """))
 }
 
+test "every tag is clear of the other vessels, even if the targets are bunched" (seed: u64) {
+  sample = samples.bunched(each(samples.scattered(seed), samples.converging(seed)), seed)
+  expect_clear_tags(Sample { ..sample, range: each(none, some(3)) })
+}
+
+test "every tag in the example is clear of the other vessels" {
+  expect_clear_tags(Sample { ..samples.named(:tideway), range: each(none, some(3), some(6)) })
+}
+
+test "every leader ends at her own hull, even if the plot is crowded" {
+  var text = "own A: east 0, north 0, heading 20, course 30, speed 9\n"
+  for index in 0..30 {
+    place = "bearing {index * 137 % 90}, range {1 + index % 3}"
+    text.add("target B: {place}, heading {index * 12}, course 200, speed 12\n")
+  }
+
+  sample = Sample { ..written(text), range: each(none, some(3)) }
+  for panel in both_panels(sample, sample.shapes()) { panel.expect_leaders_end_at_hulls() }
+}
+
 fn written(text: Str) -> Sample {
   Sample { situation: scene_file.parse(text), margins: encounter.usual_margins }
 }
@@ -116,6 +136,8 @@ fn expect_true_plots(sample: Sample) {
     if sample.range is none { panel.expect_scene_fills_the_plot() }
     panel.expect_cut_at_the_rim()
     panel.expect_tags()
+    panel.expect_leaders_end_at_hulls()
+    if panel.has_room() { panel.expect_tags_clear() }
     panel.expect_compass()
   }
 
@@ -453,22 +475,23 @@ fn Panel.expect_tags(self) {
       expect (words.place().y - middle.y).abs() < size.y / 2.0
     }
 
-    // The leader runs straight out from her to the card, and starts no farther off than her
-    // sectors.
-    at = @place_of(vessel)
-    [start, end] = leader.corners() else panic("a leader is one line")
-    gap = (start - at).length()
-    expect is_at(end, middle) and gap < (if index == 0 { 16.0 } else { 40.0 })
-    expect is_at(start, at + (middle - at).normalize_or_zero() * gap)
-
     color = @aboard("hull")[index].tag.get("fill")
     expect card.tag.get("fill") == color and leader.tag.get("stroke") == color
   }
 }
 
+// Each leader runs straight from the middle of her own hull to the middle of her card.
 fn Panel.expect_leaders_end_at_hulls(self) {
-  leaders = all(@shapes, "leader")
-  for index, hull in @aboard("hull") { expect covers(hull, leaders[index].corners()[0]) }
+  (leaders, cards) = (all(@shapes, "leader"), all(@shapes, "tag/card").map(outline_of))
+  for index, vessel in @vessels() {
+    expect is_line(leaders[index], @place_of(vessel), cards[index][0].mix(cards[index][2], 0.5))
+  }
+}
+
+// Whether there are three targets at most, and no two hulls are within about a beam of each other.
+fn Panel.has_room(self) -> Bool {
+  places = @vessels().map(vessel => @place_of(vessel))
+  places.size <= 4 and places.all(a => places.count(b => (a - b).length() < 36.0) == 1)
 }
 
 // No tag or leader touches another vessel's hull or tag, and no tag lies on another target's

@@ -1,5 +1,6 @@
 // Scenes for the tests that measure a whole diagram.
 import random
+import vectors { Vec2, vec2 }
 import ./approach { Limits, usual_limits }
 import ./bearing { Degrees }
 import ./drawn { Shape }
@@ -121,6 +122,28 @@ pub fn around_the_rim(take sample: Sample, seed: u64) -> Sample {
   }
 
   sample.range = scale.RangeMiles.units(hundredths)
+  sample
+}
+
+// Moves the targets into a bunch within 3 miles, so that their sectors overlap but their hulls
+// don't, and gives some of them names that make a wide tag.
+pub fn bunched(take sample: Sample, seed: u64) -> Sample {
+  var rng = random.new(~seed)
+  own = copy sample.situation.own
+  middle = scene.toward(rng.below(3600)) * (0.5 + 2.5 * rng.float())
+  var taken: List<Vec2<F64>> = [vec2(0.0, 0.0)]
+  for edit target in sample.situation.targets {
+    var place = middle
+    while place.length() > 3.0 or taken.any(other => (place - other).length() < 0.5) {
+      place = middle + scene.toward(rng.below(3600)) * rng.float()
+    }
+
+    taken.push(place)
+    target.east = own.east + place.x
+    target.north = own.north + place.y
+    if rng.below(2) == 0 { target.name = "Pride of Canterbury" }
+  }
+
   sample
 }
 
