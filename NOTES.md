@@ -23,6 +23,7 @@
 10. No kind or limit changes a label.
 11. The tags, the sheet's table and the answer key always agree.
 12. With `--range`, both plots have the scale that it sets, whatever is in the scene.
+13. Every tag's leader ends at its own vessel's hull.
 
 ## Other rules
 ### Labels
@@ -85,8 +86,10 @@
   is cut short.
 - The control characters that the answer key turns into spaces are U+0000 to U+001F, and U+007F to
   U+009F.
-- Tags overlap only when the plot is crowded. One goes far from her vessel only to keep off a hull,
-  another tag or the end of a line. The table always lists every target.
+- A tag that has no clear place gives things up in this order: keeping off other targets' sectors
+  and bands, keeping leaders and tags apart, keeping her leader off other hulls, and last, covering
+  no hull, tag or end of a line. She goes far from her vessel only for one of those. Leaders may
+  cross each other, and any sector or line.
 - `--out` replaces its file whole or not at all, and refuses to replace a file that holds the
   scene, even if the scene came on standard input.
 

@@ -1,4 +1,5 @@
 // Keeps a coarse map of what's drawn in a plot, to find the clearest place for each tag.
+import random
 import vectors { vec2 }
 import ./scale { plot_radius }
 import ./svg { Point }
@@ -6,29 +7,61 @@ import ./svg { Point }
 const cell_size = 5.0
 const cells_across = 240  // This reaches well past the plot, so no tag can be off the map.
 
+// No point is farther than this from the middle of its cell.
+const cell_reach = 3.6
+
 // What it costs for a tag to cover one cell of something. A guide is a thin line or a target's
-// sectors, and the fringe is around those, where her bands stand out. A tip is the end of a
-// vector, or of a line to a closest approach.
+// sectors, and the fringe is around those, where her bands stand out. A spoke is a line through
+// them. A tip is the end of a vector, or of a line to a closest approach.
 pub table Ink | cost: Int {
   fringe      | 5
   guide       | 10
+  spoke       | 30
   vector      | 60
+  leader      | 80
   tag         | 100
   tip         | 400
   hull        | 400
   off_plot    | 1000
 }
 
+// What can make a tag mislead a reader. Each weight is one bit, so it's worse than all those above.
+table Fault         | weight: Int {
+  on_others_sectors | 1
+  leader_meets_tag  | 2
+  leader_meets_hull | 4
+  hides_something   | 8
+}
+
 // How far a tag may be from her vessel, in pixels. Each pixel costs as much as `cost_per_pixel`.
-const gaps: [Int] = [20, 32, 46, 58, 72, 90, 115, 145, 180, 220, 265]
+const gaps: [Int] = [20, 32, 46, 58, 72, 90, 115, 145, 180, 220, 265, 320, 380]
 const cost_per_pixel = 2
 
-// A longer leader is hard to follow, so it's only used to keep a tag off something that must show.
+// A longer leader is hard to follow, so it's only used to avoid a fault.
 const longest_usual_gap = 145
 
-pub data Rectangle { middle: Point, size: Point }
+// How far a leader keeps from a hull or a tag that isn't its own.
+const clearance = 2.0
 
-pub type Clutter { costs: List<Int> }
+// The tenths of a degree between the directions that a tag tries, at first and then in later tries.
+const usual_turn = 150
+const fine_turn = 50
+
+// Later tries place no more than this many tags in all, so they don't slow a large scene.
+const spare_placements = 100
+
+data Rectangle { middle: Point, size: Point }
+
+// Whose marks are in a cell. A vessel is known by the position of her tag among those wanted.
+type Owner = nobody | only(Int) | several
+
+fn Owner.add(edit self, vessel: Int) {
+  self = if @is_other_than(vessel) { :several } else { :only(vessel) }
+}
+
+fn Owner.is_other_than(self, vessel: Int) -> Bool { self != :nobody and self != :only(vessel) }
+
+pub type Clutter { costs: List<Int>, hulls: List<Owner>, sectors: List<Owner>, tags: List<Bool> }
 
 pub fn Clutter.new() -> Clutter {
   costs = List.filled_by(cells_across * cells_across, index => {
@@ -36,44 +69,148 @@ pub fn Clutter.new() -> Clutter {
     if at.length() > plot_radius - 8.0 { Ink.off_plot.cost } else { 0 }
   })
 
-  Clutter { costs }
+  owners = List.filled(costs.size, Owner.nobody)
+  Clutter { costs, hulls: owners, sectors: owners, tags: List.filled(costs.size, false) }
 }
 
 pub fn Clutter.add_disc(edit self, middle: Point, radius: F64, ink: Ink) {
-  // A vector can run past the rim, and off the map. Nothing costs more than being off the plot.
-  if middle.length() - radius > plot_radius { return }
-  each_cell(Rectangle { middle, size: vec2(radius, radius) * 2.0 }, (index, at) => {
-    if (at - middle).length() <= radius { @mark(index, ink) }
+  each_cell_within(middle, radius, index => @mark(index, ink))
+}
+
+pub fn Clutter.add_line(edit self, from: Point, to: Point, ink: Ink, reach: F64 = cell_size) {
+  each_step(from, to, at => @add_disc(at, reach, ink))
+}
+
+// Notes whose hull is within `reach` of this keel, so that no other's leader crosses it.
+pub fn Clutter.add_hull(edit self, vessel: Int, stern: Point, bow: Point, reach: F64) {
+  each_step(stern, bow, at => {
+    each_cell_within(at, reach + clearance + cell_reach, index => @hulls[index].add(vessel))
   })
 }
 
-pub fn Clutter.add_line(edit self, from: Point, to: Point, ink: Ink) {
-  steps = whole((to - from).length() / cell_size) + 1
-  for step in 0..=steps {
-    @add_disc(from.mix(to, F64(step) / F64(steps)), cell_size, ink)
-  }
+// Notes whose sectors these are, so that no other's tag lies on them.
+pub fn Clutter.add_sectors(edit self, vessel: Int, middle: Point, radius: F64) {
+  each_cell_within(middle, radius + cell_reach, index => {
+    @mark(index, :fringe)
+    @sectors[index].add(vessel)
+  })
 }
 
-// Finds room for a tag near `anchor`, and marks it as taken. It keeps off tags, tips and hulls, and
-// inside the plot, if it can. If the plot is full, the tag goes where it hides the least.
-pub fn Clutter.place(edit self, anchor: Point, size: Point) -> Rectangle {
-  var candidates = List<(Rectangle, (Bool, Bool, Int))>()
-  for gap in gaps {
-    for direction in 0..3600 by 150 {
-      spot = beside(anchor, svg.polar(direction, 1.0), F64(gap), size)
+// A tag of this size, with a leader to `anchor`.
+pub data Wanted { anchor: Point, size: Point }
+
+data Placed { middle: Point, faults: Int }
+
+// Returns the middle of each tag. They choose in turn, and one can take the only room that another
+// has. So if any has a fault, they try again in other orders, and the best try is kept. The seed is
+// fixed, so that a scene always gives the same sheet.
+pub fn Clutter.arrange(self, wanted: [Wanted]) -> List<Point> {
+  var order = List.filled_by(wanted.size, vessel => vessel), rng = random.new(0)
+  var best = place_all(self, wanted, order, usual_turn)
+  for _ in 0..spare_placements / wanted.size {
+    if total_faults(best) == 0 { break }
+    rng.shuffle(edit order)
+    order.sort_by(vessel => best[vessel].faults == 0)  // Those with a fault go first.
+
+    // Two tags can each block the other's leader, whichever goes first. So some leaders' paths are
+    // made dear from the start.
+    var room = copy self
+    for vessel, placed in best {
+      if rng.below(2) == 0 { room.add_line(wanted[vessel].anchor, placed.middle, :vector) }
+    }
+
+    attempt = place_all(room, wanted, order, fine_turn)
+    if total_faults(attempt) < total_faults(best) { best = attempt }
+  }
+
+  best.map(placed => placed.middle)
+}
+
+fn total_faults(tags: [Placed]) -> Int { tags.sum(placed => placed.faults) }
+
+fn place_all(take room: Clutter, wanted: [Wanted], order: [Int], turn: Int) -> List<Placed> {
+  var placed = List.filled(wanted.size, Placed { middle: svg.origin, faults: 0 })
+  for vessel in order { placed[vessel] = room.place(vessel, wanted[vessel], turn) }
+  placed
+}
+
+// The weight of a spot's faults, whether its leader is unusually long, and its cost. Less is
+// better.
+type Drawbacks = (Int, Bool, Int)
+
+// Finds the best spot for a tag, and marks it as taken. If the plot is full, the tag goes where it
+// hides the least.
+fn Clutter.place(edit self, vessel: Int, wanted: Wanted, turn: Int) -> Placed {
+  Wanted { anchor, size } = wanted
+  var best: (Rectangle, Drawbacks)? = none
+  for direction in 0..3600 by turn {
+    var leader = Leader { vessel, anchor, outward: svg.polar(direction, 1.0) }
+    for gap in gaps {
+      spot = beside(anchor, leader.outward, F64(gap), size)
       if spot.middle.length() > plot_radius { continue }
-      (total, worst) = @cost_under(spot)
-      candidates.push(
-        (spot, (worst >= Ink.tag.cost, gap > longest_usual_gap, total + gap * cost_per_pixel))
-      )
+      leader.extend(self, gap)
+
+      // A leader only gets worse as it gets longer.
+      if best is some((_, least)) and leader.drawbacks() >= least { break }
+      drawbacks = @drawbacks(spot, leader)
+      if best is some((_, least)) and drawbacks >= least { continue }
+      best = (spot, drawbacks)
     }
   }
 
-  (best, _) =
-    candidates.min_by(((_, drawbacks)) => drawbacks) else panic("there's a spot toward the middle")
-  each_cell(best, (index, _) => @mark(index, :tag))
-  @add_line(anchor, best.middle, :guide)
-  best
+  (spot, (faults, _, _)) = best else panic("there's a spot toward the middle")
+  each_cell(spot, (index, _) => @mark(index, :tag))
+  border = vec2(clearance, clearance) * 2.0
+  each_cell(Rectangle { ..spot, size: size + border }, (index, _) => { @tags[index] = true })
+  @add_line(anchor, spot.middle, :leader, reach: clearance + cell_size)
+  Placed { middle: spot.middle, faults }
+}
+
+fn Clutter.drawbacks(self, spot: Rectangle, leader: Leader) -> Drawbacks {
+  (total, worst) = @cost_under(spot)
+  (_, is_long, cost) = leader.drawbacks()
+  if worst >= Ink.tag.cost { return (Fault.hides_something.weight, is_long, cost + total) }
+
+  var faults = leader.faults
+  if worst >= Ink.leader.cost { faults |= Fault.leader_meets_tag.weight }
+  if @is_on_others_sectors(spot, leader.vessel) { faults |= Fault.on_others_sectors.weight }
+  (faults, is_long, cost + total)
+}
+
+// A leader that's being tried, and what it has passed over so far.
+data Leader {
+  vessel: Int,
+  anchor: Point,
+  outward: Point,
+  length: Int = 5,  // This much is under her hull, whichever way it goes.
+  cost: Int = 0,
+  faults: Int = 0,
+}
+
+fn Leader.extend(edit self, room: Clutter, length: Int) {
+  while @length < length {
+    @length = min(@length + 3, length)
+    at = @anchor + @outward * F64(@length)
+    index = cell_of(at.y) * cells_across + cell_of(at.x)
+
+    // A leader is thin, and has to start on a hull, which may be on the rim.
+    @cost += min(room.costs[index], Ink.tag.cost) / 2
+    if room.tags[index] { @faults |= Fault.leader_meets_tag.weight }
+    if room.hulls[index].is_other_than(@vessel) {
+      @faults |= Fault.leader_meets_hull.weight
+      @cost += Ink.hull.cost
+    }
+  }
+}
+
+fn Leader.drawbacks(self) -> Drawbacks {
+  (@faults, @length > longest_usual_gap, @cost + @length * cost_per_pixel)
+}
+
+fn Clutter.is_on_others_sectors(self, spot: Rectangle, vessel: Int) -> Bool {
+  var is_on = false
+  each_cell(spot, (index, _) => { is_on = is_on or @sectors[index].is_other_than(vessel) })
+  is_on
 }
 
 // Returns a rectangle whose edge is about `gap` from `anchor`, along the unit vector `outward`.
@@ -93,6 +230,21 @@ fn Clutter.cost_under(self, spot: Rectangle) -> (Int, Int) {
   })
 
   (total, worst)
+}
+
+// Visits points along a line, from end to end, no more than a cell apart.
+fn each_step(from: Point, to: Point, visit: fn(Point)) {
+  steps = whole((to - from).length() / cell_size) + 1
+  for step in 0..=steps { visit(from.mix(to, F64(step) / F64(steps))) }
+}
+
+// Visits the index of each cell whose middle is in the disc.
+fn each_cell_within(middle: Point, radius: F64, visit: fn(Int)) {
+  // A vector can run past the rim, and off the map. Nothing costs more than being off the plot.
+  if middle.length() - radius > plot_radius { return }
+  each_cell(Rectangle { middle, size: vec2(radius, radius) * 2.0 }, (index, at) => {
+    if (at - middle).length() <= radius { visit(index) }
+  })
 }
 
 // Visits each cell that the rectangle touches, with its index and its middle.

@@ -52,7 +52,7 @@ test "every mark in a plot shows against what's behind it" {
   for index, shape in shapes {
     class = class_of(shape)
 
-    // A vector's edge is meant to be the color of the sea.
+    // The edge of a vector or a leader is meant to be the color of the sea.
     if shape.tag.name == "g" or class is "circle" | "edge" { continue }
     (backdrop, least) = needs(class)
     behind = match backdrop {
@@ -91,6 +91,9 @@ test "nothing is hidden by what's drawn over it" {
     ("approach", "track/shaft"),
     ("own/hull", "closest"),
     ("closest", "track/arrowhead"),
+    ("target/band", "leader"),
+    ("track/shaft", "leader"),
+    ("leader", "target/hull"),
     ("leader", "tag/card"),
   ] {
     last_under = shapes.find_last_where(shape => shape.path == under) else panic("it's missing")

@@ -21,19 +21,23 @@ const target_fan_radius = 38.0
 const target_band_radius = 52.0
 const risk_radius = 46.0
 const hull_radius = 15.0
+const half_keel = 9.0
 const tip_radius = 10.0
 
 // Draws in layers, so that no vessel's sectors hide another's hull. A vector's shaft goes
-// under the hulls, to leave each bow clear. Its head goes over them, or a short one wouldn't show.
+// under the hulls, to leave each bow clear, and so does a tag's leader. An arrowhead goes over
+// them, or a short one wouldn't show.
 pub fn Plot.draw(self, situation: Scene, sightings: [Sighting]) -> Html {
   own = situation.own
   contacts = @contacts(situation, sightings)
   vessels = [own] + contacts.map(contact => contact.vessel)
   risks = @risks(contacts)
+  (leaders, cards) = @tags(vessels, contacts, @clutter(vessels, risks))
   var picture: Html = "<circle r='{plot_radius}' fill='{palette.sea}'/>\n"
   picture.add(@range_rings())
   picture.add(@compass())
   picture.add(@cut_at_rim(@under_hulls(vessels, risks)))
+  picture.add(leaders)
   for contact in contacts {
     color = palette.of_label(contact.seen.label)
     picture.add(@aboard("target", contact.vessel, symbols.hull(color)))
@@ -41,7 +45,7 @@ pub fn Plot.draw(self, situation: Scene, sightings: [Sighting]) -> Html {
 
   picture.add(@aboard("own", own, symbols.hull(palette.own_hull)))
   picture.add(@cut_at_rim(@over_hulls(vessels, risks)))
-  picture.add(@tags(own, contacts, @clutter(vessels, risks)))
+  picture.add(cards)
   picture
 }
 
@@ -148,48 +152,48 @@ fn Plot.motion(self, vessel: Vessel) -> Point {
   svg.point(@frame.velocity(vessel) * @scale.pixels_per_knot())
 }
 
-// A tag's leader stops at the edge of a target's sectors, so that it isn't taken for one of her
-// lines.
-fn Plot.tags(self, own: Vessel, contacts: [Contact], take room: Clutter) -> Html {
-  // Own ship chooses first, since the middle of the plot is the most crowded.
-  var wanted: List<(Point, F64, tag.Tag)> = [(svg.origin, hull_radius, tag.for_own_ship(own.name))]
-  for contact in contacts {
-    card = tag.for_target(contact.number, contact.vessel.name, contact.seen)
-    wanted.push((@position(contact.vessel), target_fan_radius, card))
-  }
+// Returns the leaders, and the cards. Own ship is the first of the vessels, so she chooses first,
+// since the middle of the plot is the most crowded.
+fn Plot.tags(self, vessels: [Vessel], contacts: [Contact], room: Clutter) -> (Html, Html) {
+  tags = [tag.for_own_ship(vessels[0].name)]
+    + contacts.map(contact => tag.for_target(contact.number, contact.vessel.name, contact.seen))
+  wanted = List.filled_by(tags.size, index => {
+    clutter.Wanted { anchor: @position(vessels[index]), size: tags[index].size() }
+  })
 
   var leaders: Html = "", cards: Html = ""
-  for (anchor, radius, card) in wanted {
-    middle = room.place(anchor, card.size()).middle
-    start = anchor.mix(middle, radius / (middle - anchor).length())
-    leaders.add(svg.line("leader", start, middle, Pen { color: card.color, width: 1.2 }))
-    cards.add(svg.group("tag", middle, card.draw()))
+  for index, middle in room.arrange(wanted) {
+    leaders.add(symbols.leader(wanted[index].anchor, middle, tags[index].color))
+    cards.add(svg.group("tag", middle, tags[index].draw()))
   }
 
-  "{leaders}{cards}"
+  (leaders, cards)
 }
 
 // Returns a map of what the tags should keep off. Own ship is the first of the vessels.
 fn Plot.clutter(self, vessels: [Vessel], risks: [Risk]) -> Clutter {
   var room = Clutter()
-  stern = sectors.Light.stern.sector()
-  for relative in [0, stern.from, stern.to] {
-    direction = bearing.normalize(@frame.direction(vessels[0].heading) + relative)
-    room.add_line(svg.origin, svg.polar(direction, plot_radius), :guide)
-  }
-
-  for target in vessels[1..] {
-    at = @position(target)
+  for spoke in @spokes(vessels[0]) { room.add_line(svg.origin, spoke * plot_radius, :guide) }
+  for index in 1..vessels.size {
+    at = @position(vessels[index])
     room.add_line(svg.origin, at, :guide)
-    room.add_disc(at, target_band_radius + 3.0, :fringe)
+    room.add_sectors(index, at, target_band_radius)
     room.add_disc(at, target_fan_radius + 5.0, :guide)
+    for spoke in @spokes(vessels[index]) {
+      room.add_line(at, at + spoke * target_band_radius, :spoke)
+    }
   }
 
-  for vessel in vessels {
+  for index, vessel in vessels {
     at = @position(vessel)
+    keel = svg.polar(@frame.direction(vessel.heading), half_keel)
     room.add_disc(at, hull_radius, :hull)
-    room.add_line(at, at + @motion(vessel), :vector)
-    room.add_disc(at + @motion(vessel), tip_radius, :tip)
+    room.add_hull(index, at - keel, at + keel, hull_radius - half_keel)
+
+    motion = @motion(vessel)
+    head = motion - motion.normalize_or_zero() * (symbols.head_length / 2.0)
+    room.add_line(at, at + motion, :vector)
+    room.add_disc(at + head, tip_radius, :tip)
   }
 
   for risk in risks {
@@ -199,6 +203,14 @@ fn Plot.clutter(self, vessels: [Vessel], risks: [Risk]) -> Clutter {
   }
 
   room
+}
+
+// Returns the directions of her heading line, and of the middles of her bands.
+fn Plot.spokes(self, vessel: Vessel) -> List<Point> {
+  stern = sectors.Light.stern.sector()
+  [0, stern.from, stern.to].map(relative => {
+    svg.polar(bearing.normalize(@frame.direction(vessel.heading) + relative), 1.0)
+  })
 }
 
 fn Plot.position(self, vessel: Vessel) -> Point {

@@ -90,6 +90,10 @@ test "every tag is clear of the other vessels, even if the targets are bunched" 
   expect_clear_tags(Sample { ..sample, range: each(none, some(3)) })
 }
 
+test "a tag keeps off the back of an arrowhead, as well as its tip" {
+  expect_true_plots(Sample { ..samples.bunched(samples.scattered(80), 80), range: 3 })
+}
+
 test "every tag in the example is clear of the other vessels" {
   expect_clear_tags(Sample { ..samples.named(:tideway), range: each(none, some(3), some(6)) })
 }
@@ -439,7 +443,7 @@ fn Panel.expect_cut_at_the_rim(self) {
   for shape in @shapes.filter(shape => shape.tag.name != "g") {
     is_whole = @sample.range is none
       or shape.path.starts_with("tag/")
-      or shape.path is "own/hull" | "target/hull" | "leader" | "circle" | "ring"
+      or shape.path is "own/hull" | "target/hull" | "leader" | "edge" | "circle" | "ring"
       or shape.path is "caption" | "tick" | "north" | "degrees"
     expect shape.clip == if is_whole { none } else { some(rim) }
   }

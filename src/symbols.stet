@@ -70,6 +70,16 @@ pub fn closest_point(at: Point) -> Html {
   svg.ring("closest", at, 4.0, Pen { color: palette.risk, width: 2.0 })
 }
 
+// Joins the middle of a hull to her tag. The dark edge keeps it clear where it crosses her sectors.
+pub fn leader(from: Point, to: Point, color: Str) -> Html {
+  Html.join([
+    svg.line("edge", from, to, Pen { color: palette.sea, width: 4.0 }),
+    svg.line("leader", from, to, Pen { color, width: 1.6 }),
+  ])
+}
+
+pub const head_length = 12.0
+
 // The two parts of a vector, which a plot draws in different layers.
 pub data Arrow { shaft: Html, head: Html }
 
@@ -77,7 +87,7 @@ pub data Arrow { shaft: Html, head: Html }
 // a hull.
 pub fn vector(tip: Point) -> Arrow {
   along = tip.normalize() else return Arrow { shaft: "", head: "" }
-  head = min(tip.length(), 12.0)
+  head = min(tip.length(), head_length)
   neck = tip - along * head
   barb = along.perpendicular() * (head * 0.45)
   arrowhead = "M{svg.pair(tip)} L{svg.pair(neck + barb)} L{svg.pair(neck - barb)} Z"
