@@ -55,6 +55,27 @@ test "however a scene is given and --out is spelled, the scene survives" with sc
   })
 }
 
+const lesson = """
+  title Lesson one
+  own Osprey: east 0, north 0, heading 000, course 000, speed 10
+  target Tern: bearing 000, range 4, heading 180, course 180, speed 10
+  target Gannet: east 3, north 3, heading 270, course 270, speed 10
+  """
+
+test "a lesson survives --out, when part of it or another lesson is piped in" with scenarios {
+  with_tool(() => {
+    write_file("lesson.txt", lesson)
+    without_tern = lesson.lines().filter(line => not line.contains("Tern")).join("\n")
+    expect run_command("--table --out lesson.txt", input: each(without_tern, tideway))
+      == refusal(2, "--out would overwrite the scene")
+    expect read_file("lesson.txt") == lesson
+    expect run_command("--table lesson.txt").stdout.replace("\t", " ").lines()[1..] == [
+      "1 Tern 4.00 closing 000.0 000.0 head-on 0.00 12.0 both 14",
+      "2 Gannet 4.24 closing 045.0 315.0 crossing 0.00 18.0 own 15",
+    ]
+  })
+}
+
 test "--out replaces any other file, even one of the scene's size" with scenarios {
   with_tool(() => {
     write_file("old.svg", each("", "x".repeat(tideway.size), tideway + "x"))
