@@ -1,6 +1,8 @@
 // These tests run the real main on a simulated machine.
 import tasks
-import server/scenarios { CommandResult, check_all_or_nothing, read_file, run_command, write_file }
+import server/scenarios {
+  CommandResult, check_all_or_nothing, read_file, read_file_bytes, run_command, write_file,
+}
 import ./drawn
 
 const tideway = """
@@ -73,6 +75,58 @@ test "a lesson survives --out, when part of it or another lesson is piped in" wi
       "1 Tern 4.00 closing 000.0 000.0 head-on 0.00 12.0 both 14",
       "2 Gannet 4.24 closing 045.0 315.0 crossing 0.00 18.0 own 15",
     ]
+  })
+}
+
+// What an editor or a slip might put before or after a scene.
+type Piece = spaces(u16) | line_end(u8) | comment | byte_order_mark | title | own_ship | byte(u8)
+
+fn spelled(piece: Piece) -> List<u8> {
+  ends: [Str] = ["\n", "\r\n", "\r", "\u{b}", "\u{c}", "\u{85}", "\u{2028}", "\u{2029}"]
+  match piece {
+    :spaces(count) => concat([" ".repeat(count)])
+    :line_end(which) => concat([ends[which % ends.size]])
+    :comment => concat(["#<svg>\n"])
+    :byte_order_mark => concat(["\u{feff}"])
+    :title => concat(["title\tÆ\n"])
+    :own_ship => concat(["own A: east 0, north 0, heading 0, course 0, speed 0\n"])
+    :byte(value) => [value]
+  }
+}
+
+test "--out refuses just the files that the command would read as a scene" (
+  before: List<Piece>,
+  after: Piece?,
+) with scenarios {
+  contents = (before.first_items(3) + [:own_ship, after else :comment]).flat_map(spelled)
+  with_tool(() => {
+    write_file("file", contents)
+    is_a_scene = run_command("--table file").exit_code == 0
+    saved = run_command("--table in -o file")
+    if is_a_scene {
+      expect saved == refusal(2, "--out would overwrite the scene")
+      expect read_file_bytes("file") == contents
+    } else {
+      expect saved == CommandResult {}
+      expect read_file("file") == run_command("--table in").stdout
+    }
+  })
+}
+
+test "--out replaces an earlier sheet or answer key with either" with scenarios {
+  with_tool(() => {
+    (earlier, later) = (each("in", "in --table"), each("in --band 9", "in --band 9 --table"))
+    expect run_command("{earlier} -o old.svg") == CommandResult {}
+    expect run_command("{later} -o old.svg") == CommandResult {}
+    expect read_file("old.svg") == run_command(later).stdout
+  })
+}
+
+test "whatever fails, a lesson that --out names is left as it was" with scenarios {
+  with_tool(() => {
+    write_file("lesson.txt", lesson)
+    simulate(() => { _ = run_command("--table in -o lesson.txt") })
+    expect read_file("lesson.txt") == lesson
   })
 }
 
