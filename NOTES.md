@@ -24,6 +24,7 @@
 11. The tags, the sheet's table and the answer key always agree.
 12. With `--range`, both plots have the scale that it sets, whatever is in the scene.
 13. Every tag's leader ends at its own vessel's hull.
+14. `--out` never replaces a file that reads as a scene.
 
 ## Other rules
 ### Labels
@@ -90,8 +91,8 @@
   and bands, keeping leaders and tags apart, keeping her leader off other hulls, and last, covering
   no hull, tag or end of a line. She goes far from her vessel only for one of those. Leaders may
   cross each other, and any sector or line.
-- `--out` replaces its file whole or not at all, and refuses to replace a file that holds the
-  scene, even if the scene came on standard input.
+- `--out` replaces its file whole or not at all. A file that can't be read might be a scene, so it's
+  left alone, with exit code 3.
 
 ### With `--range`
 - A target is shown if she's at the range or nearer. That goes by her exact distance, give or take a

@@ -9,6 +9,7 @@ import ./scale { Range }
 import ./scene_file
 import ./sectors { Margin }
 import ./sheet
+import ./scene { Scene }
 
 // Draws a traffic situation as SVG, north up and in own ship's frame. SCENE, or standard input,
 // has a line for own ship and then one for each target, in nautical miles, degrees and knots.
@@ -20,7 +21,7 @@ import ./sheet
 //   target Skua: bearing 157.5, range 2, heading 020, course 030, speed 18, kind fishing
 data Options {
   scene: cli.FileOrDash?,
-  out: cli.FileOrDash?,  // save the output here, and don't print it
+  out: cli.FileOrDash?,  // save the output here, unless the file holds a scene, and don't print it
   table: Bool,  // give an answer key in plain text, and not the diagram
   band: Margin = usual_margins.band,  // the doubt on each side of 22.5 degrees abaft the beam
   head_on: Margin = usual_margins.head_on,  // how far off each bow is still nearly ahead
@@ -40,18 +41,19 @@ Options is cli.Cli {
 }
 
 // Nothing is printed or saved unless the whole scene was read without a mistake.
-claim before io.save_or_print(_, _) { last scene_file.parse returned _ }
+claim before io.save_or_print(_, _) { last read_scene returned _ }
 
-// A file is only replaced if it was looked at, and didn't hold the scene.
+// A file is only replaced if it was looked at, and didn't hold a scene.
 claim before io.save_or_print(out, _) {
-  if out is some(file) { last holds(file, _) returned false }
+  if out is some(file) { last holds_a_scene(file) returned false }
 }
 
 claim never uses files except [
   io.reader_or_stdin,
+  io.reader,
+  io.Reader.fill,
   io.Reader.read_all,
   io.stat,
-  io.read,
   io.save_or_print,
 ]
 
@@ -62,11 +64,7 @@ type Failure { exit_code: u8, message: Text }
 fn run(options: Options) {
   source = options.scene?.path()
   out = options.out?.path()
-  text = read_scene(source) catch io.Error(e) { fail Failure { exit_code: 2, message: "{e}" } }
-  situation = scene_file.parse(text) catch mistake {
-    fail Failure { exit_code: 1, message: mistake.message() }
-  }
-
+  situation = read_scene(source) catch io.Error(e) { fail Failure { exit_code: 2, message: "{e}" } }
   margins = encounter.Margins { band: options.band, head_on: options.head_on }
   limits = approach.Limits { cpa: options.cpa, tcpa: options.tcpa }
   (what, output) = if options.table {
@@ -75,30 +73,39 @@ fn run(options: Options) {
     ("diagram", sheet.draw(situation, margins, limits, options.range))
   }
 
-  save(output, out, text) catch io.Error(e) {
+  save(output, out) catch io.Error(e) {
     fail Failure { exit_code: 3, message: "the {what} wasn't written: {e}" }
   }
 }
 
-fn read_scene(source: Path?) -> Text {
-  io.reader_or_stdin(source).read_all().into_text()
+fn read_scene(source: Path?) -> Scene {
+  claim if succeeds { last scene_file.parse returned _ }
+
+  text = io.reader_or_stdin(source).read_all().into_text()
     else fail Failure { exit_code: 1, message: "the scene isn't UTF-8 text" }
+  scene_file.parse(text) catch mistake { fail Failure { exit_code: 1, message: mistake.message() } }
 }
 
-fn save(output: Str, out: Path?, scene_text: Str) {
-  if out is some(target) and holds(target, scene_text) {
+fn save(output: Str, out: Path?) {
+  if out is some(target) and holds_a_scene(target) {
     fail Failure { exit_code: 2, message: "--out would overwrite the scene" }
   }
 
   io.save_or_print(out, add => add(output))
 }
 
-// This goes by what's in the file, since a scene on standard input has no name to compare.
-fn holds(file: Path, text: Str) -> Bool {
-  io.stat(file) is some(found)
-    and found.kind is :file
-    and found.size == text.size
-    and io.read(file) == text.bytes
+// Fails if the file can't be read, since it may then hold one. A pipe or a device is never read.
+fn holds_a_scene(file: Path) -> Bool {
+  if io.stat(file)?.kind != :file { return false }
+
+  // An earlier sheet can be hundreds of megabytes, and its first line gives it away.
+  var contents = io.reader(file)
+  _ = contents.fill(4096)
+  if not scene_file.may_start_with(contents.buffered()) { return false }
+
+  text = contents.read_all().into_text() else return false
+  _ = scene_file.parse(text) catch _ { return false }
+  true
 }
 
 fn main() -> u8 {

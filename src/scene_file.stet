@@ -87,6 +87,17 @@ pub fn parse(text: Str) -> Scene {
   Scene { title: draft.title else "Encounter diagram", own, targets: draft.targets }
 }
 
+// Whether a file that starts with these bytes may be a scene. They can end partway through a line,
+// a keyword or a character, so only a line with an unknown first word rules it out.
+pub fn may_start_with(bytes: [u8]) -> Bool {
+  last = bytes.find_last_where(byte => not byte.is_letter()) else return true
+  _ = parse(bytes[..last + 1].trim_partial_char().utf8_lossy()) catch mistake {
+    return mistake is not :at(_, :unknown_line)
+  }
+
+  true
+}
+
 // An editor may show any of these as a line break, so a comment or a title mustn't run on past one.
 const other_line_ends: [Str] = ["\r\n", "\r", "\u{b}", "\u{c}", "\u{85}", "\u{2028}", "\u{2029}"]
 

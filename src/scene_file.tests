@@ -235,3 +235,17 @@ test "each message says what's wrong" {
   )
   expect problem.message().contains(words)
 }
+
+test "wherever a scene is cut off, it may still be one" {
+  text = """
+    \u{feff}  # Æ
+    \u{2028}title Ærø\u{85}own\tA: east 0, north 0, heading 0, course 0, speed 0, kind power\r
+    target B: bearing 10, range 2, heading 0, course 0, speed 0
+    """
+  expect parse(text).targets.size == 1
+  for size in 0..=text.size { expect may_start_with(text.bytes[..size]) }
+}
+
+test "the start of a sheet, an answer key or a binary file isn't a scene's" {
+  expect not may_start_with(each("<svg xmlns", "no\tname", "\u{0}\u{0}", "# Notes\nSee it").bytes)
+}

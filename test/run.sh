@@ -32,5 +32,20 @@ expect_exit 2 "$PROGRAM" --out scene < scene
 expect_text err 'would overwrite the scene'
 expect_text scene 'own Osprey'
 
+# Nor does it replace another scene, even a long one, through a link.
+{ yes '# A comment' | head -n 100000; grep -v Tern scene; } > other
+cp other original
+ln -s other link
+expect_exit 2 "$PROGRAM" scene --out link
+cmp other original
+
+# One mistake at the very end makes it another file. A pipe or a stream is just written to.
+echo mistake >> other
+expect_exit 0 "$PROGRAM" scene --out link
+cmp other saved.svg
+"$PROGRAM" scene --out /dev/stdout | cmp - saved.svg
+expect_exit 0 "$PROGRAM" scene --out /dev/stdout
+cmp out saved.svg
+
 expect_exit 2 "$PROGRAM" missing
 expect_text err 'no such file or folder'
