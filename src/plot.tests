@@ -59,6 +59,30 @@ test "a vector that runs far past the rim is drawn, whichever way it points" {
   expect_true_plots(Sample { situation, margins: encounter.usual_margins, range: 0.25 })
 }
 
+test "a vessel that's running out over the rim doesn't look stopped" {
+  sample = Sample {
+    ..written("""
+      own Osprey: east 0, north 0, heading 000, course 000, speed 10
+      target Tern: bearing 090, range 3, heading 090, course 090, speed 15
+      target Skua: bearing 270, range 3, heading 270, course 270, speed 0
+      target Gannet: bearing 180, range 2.8, heading 160, course 190, speed 12
+      """),
+    range: 3,
+  }
+
+  for panel in both_panels(sample, sample.shapes()) {
+    [tern, gannet] = all(panel.shapes, "cut/hollow_head") else panic("two heads are hollow")
+    for (head, course) in [(tern, 90.0), (gannet, 190.0)] {
+      [tip, left, right] = head.corners() else panic("an arrowhead is a triangle")
+      expect (drawn.direction(tip - left.mix(right, 0.5)) - course).to_radians().cos() > 0.9999
+    }
+
+    expect only(panel.shapes, "track/arrowhead").origin == panel.middle
+  }
+
+  expect_true_plots(sample)
+}
+
 test "a tag points at her own vessel, and not at the one beside her" {
   expect_clear_tags(written("""
     own Osprey: east 0, north 0, heading 000, course 000, speed 10
