@@ -138,3 +138,9 @@ pub fn is_shown(own: Vessel, target: Vessel, range: Range?) -> Bool {
   (east, north) = (target.east - own.east, target.north - own.north)
   (east * east + north * north).sqrt() - F64(limit.units) / 100.0 < 1e-9
 }
+
+// Whether a vessel's run of some minutes ends beyond the range, from a point that stays still.
+pub fn runs_past(middle: Vessel, vessel: Vessel, minutes: F64, range: Range?) -> Bool {
+  limit = range else return false
+  offset_after(middle, vessel, minutes).length() - F64(limit.units) / 100.0 > 1e-9
+}

@@ -1,5 +1,6 @@
 // Measures the marks in both plots against the scene, as a reader with a ruler would. The scale is
 // taken from the rings and the note, and the geometry shares nothing with the program's.
+import random
 import ./approach { Limits }
 import ./drawn { Shape, all, only }
 import ./encounter { Margins }
@@ -81,6 +82,20 @@ test "a vessel that's running out over the rim doesn't look stopped" {
   }
 
   expect_true_plots(sample)
+}
+
+test "on any course, a vessel on the rim or near it has the arrowhead that she should" (seed: u64) {
+  var rng = random.new(seed)
+  var text = "own A: east 70, north -40, heading {rng.below(360)}, course 0, speed 10\n"
+  for range in ["3", "2.99", "2"] {
+    // In the six minutes that are shown, 10 knots takes the last one just to the rim.
+    (bearing, turn) = (rng.below(360), [0, 90, 270, 180, rng.below(360)][rng.below(5)])
+    speed = ["0", "0.01", "10", "10.01", "15"][rng.below(5)]
+    motion = "heading {rng.below(360)}, course {(bearing + turn) % 360}, speed {speed}"
+    text.add("target B: bearing {bearing}, range {range}, {motion}\n")
+  }
+
+  expect_true_plots(Sample { ..written(text), range: 3 })
 }
 
 test "a tag points at her own vessel, and not at the one beside her" {
@@ -168,6 +183,10 @@ fn expect_true_plots(sample: Sample) {
     if panel.has_room() { panel.expect_tags_clear() }
     panel.expect_compass()
   }
+
+  // The key explains a hollow arrowhead just if there is one.
+  expect all(shapes, "key/entry/track/hollow_head").size
+    == min(all(shapes, "north-up/cut/hollow_head").size, 1)
 
   heading = model.written(sample.situation.own.heading)
   expect only(shapes, "north-up/caption").words == "North up"
@@ -372,8 +391,14 @@ fn Panel.tip_of(self, vessel: Vessel) -> Point {
 fn Panel.expect_vectors(self) {
   tracks = drawn.groups(@shapes, "track")
   expect tracks.size == 2 * @vessels().size  // all the shafts, and then all the heads
+  var cut_heads = drawn.groups(@shapes, "cut").reversed()
   for index, vessel in @vessels() {
     track = tracks[index] + tracks[@vessels().size + index]
+    if @runs_past_the_rim(vessel) {
+      @expect_cut_vector(vessel, track, cut_heads.pop() else panic("a hollow head is missing"))
+      continue
+    }
+
     (at, wanted_tip) = (@place_of(vessel), @tip_of(vessel))
     if vessel.speed == 0.0 { expect track.is_empty() }
     if track.is_empty() {
@@ -395,6 +420,38 @@ fn Panel.expect_vectors(self) {
     expect (left - right).length() > 0.5 * head_length - 0.06
 
     expect all(track, "edge").map(edge => edge.corners()) == [shaft.corners(), head.corners()]
+  }
+
+  expect cut_heads.is_empty()
+}
+
+fn Panel.runs_past_the_rim(self, vessel: Vessel) -> Bool {
+  own = @sample.situation.own
+  model.runs_past(Vessel { ..own, speed: 0.0 }, vessel, 60.0 * @vector_hours, @sample.range)
+}
+
+// It ends where her course leaves the plot, in a hollow head of full size, and has no solid one.
+fn Panel.expect_cut_vector(self, vessel: Vessel, track: [Shape], cut: [Shape]) {
+  (at, along) = (@place_of(vessel), @step(degrees(vessel.course), 1.0))
+  head = only(cut, "hollow_head")
+  [tip, left, right] = head.corners() else panic("an arrowhead is a triangle")
+  expect ((tip - @middle).length() - @radius).abs() < 0.06
+  expect (tip - at).cross(along).abs() < 0.06 and (tip - at).dot(along) > -0.06
+  expect (tip - @middle).dot(along) > -0.06
+
+  neck = left.mix(right, 0.5)
+  head_length = (tip - neck).length()
+  expect head_length > 10.0 and is_at(tip - neck, along * head_length)
+  expect (left - right).dot(along).abs() < 0.06 and (left - right).length() > 0.5 * head_length
+  expect head.tag.get("fill") == "none" and only(cut, "edge").corners() == head.corners()
+  expect all(track, "arrowhead").is_empty()
+
+  // The shaft stops at the head, so there's none if the head reaches back to her.
+  room = (neck - at).dot(along)
+  if track.is_empty() {
+    expect room < 0.06
+  } else {
+    expect room > -0.06 and is_line(only(track, "shaft"), at, neck)
   }
 }
 
@@ -422,14 +479,19 @@ fn Panel.expect_risks(self) {
   }
 }
 
-// Wherever a vector ends, no vessel's hull and no tag is painted over the middle of its head.
+// Wherever a vector ends, no vessel's hull and no tag is painted over the middle of its head. No
+// tag touches a hollow one.
 fn Panel.expect_arrowheads_uncovered(self) {
   for index, head in @shapes {
-    if head.path != "track/arrowhead" { continue }
+    if head.path is not "track/arrowhead" | "cut/hollow_head" { continue }
     [tip, left, right] = head.corners() else panic("an arrowhead is a triangle")
     middle = (tip + left + right) / 3.0
     on_top = @shapes[index..].filter(later => covers(later, middle)).map(later => later.path)
     expect on_top == []
+    if head.path == "cut/hollow_head" {
+      expect all(@shapes, "tag/card")
+        .all(card => gap_between(outline_of(card), head.corners()) > 0.0)
+    }
   }
 }
 
@@ -460,13 +522,14 @@ fn Panel.expect_scene_fills_the_plot(self) {
   expect @vessels().size == 1 or reaches.any(reach => reach > 0.9 * @radius)
 }
 
-// With a range, each mark stops at the rim, but for the hulls, the tags and what's around the plot.
-// Without one, nothing is cut.
+// With a range, each mark stops at the rim, but for the hulls, the hollow arrowheads, the tags and
+// what's around the plot. Without one, nothing is cut.
 fn Panel.expect_cut_at_the_rim(self) {
   rim = drawn.Disc { middle: @middle, radius: @radius }
   for shape in @shapes.filter(shape => shape.tag.name != "g") {
     is_whole = @sample.range is none
       or shape.path.starts_with("tag/")
+      or shape.path.starts_with("cut/")
       or shape.path is "own/hull" | "target/hull" | "leader" | "edge" | "circle" | "ring"
       or shape.path is "caption" | "tick" | "north" | "degrees"
     expect shape.clip == if is_whole { none } else { some(rim) }
