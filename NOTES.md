@@ -81,8 +81,8 @@
 - Vectors show the longest of a few round times, from a second to an hour, that keeps each within 60%
   of the farthest target's range, or within half of `--range` if that's given. If none does, they
   show a second. With no targets, the farthest range is taken as a mile. A stopped vessel has no
-  vector. An arrowhead is drawn over any hull, so a slow vessel's still shows, though it's no longer
-  than her vector.
+  vector. A solid arrowhead is drawn over any hull, so a slow vessel's still shows, though it's no
+  longer than her vector.
 - Targets are numbered in the order they're listed. A name or a title that doesn't fit on the sheet
   is cut short.
 - The control characters that the answer key turns into spaces are U+0000 to U+001F, and U+007F to
@@ -99,7 +99,9 @@
   billionth of a mile, so one at 3.004 is beyond a range of 3, though the table says 3.00.
 - A target beyond the range has no mark in either plot, even if her sectors, her vector or her line
   to a closest approach would reach into it. Her speed still counts for the vectors' time.
-- Sectors, risk rings, vectors and lines are cut off at the rim, so a vessel that's on the rim and
-  moving outward shows no vector. Hulls and tags stay whole, and on the page. There's less room at
-  the rim, so a few large tags that are bunched there can overlap.
+- Sectors, risk rings, vectors and lines are cut off at the rim. Hulls and tags stay whole, and on
+  the page. There's less room at the rim, so a few large tags that are bunched there can overlap.
+- A hollow arrowhead has its tip on the rim, and its full size however slow she is. It's drawn over
+  everything, so on the rim it covers part of her hull, and has no shaft. A vector whose tip is
+  exactly on the rim, give or take a billionth of a mile, keeps its solid head.
 - The note under the title states the range, and how many targets are beyond it, if any are.

@@ -10,19 +10,21 @@ const cells_across = 240  // This reaches well past the plot, so no tag can be o
 // No point is farther than this from the middle of its cell.
 const cell_reach = 3.6
 
-// What it costs for a tag to cover one cell of something. A guide is a thin line or a target's
-// sectors, and the fringe is around those, where her bands stand out. A spoke is a line through
-// them. A tip is the end of a vector, or of a line to a closest approach.
-pub table Ink | cost: Int {
-  fringe      | 5
-  guide       | 10
-  spoke       | 30
-  vector      | 60
-  leader      | 80
-  tag         | 100
-  tip         | 400
-  hull        | 400
-  off_plot    | 1000
+// What it costs for a tag to cover one cell of something, and for a leader to take one step over
+// it. A guide is a thin line or a target's sectors, and the fringe is around those, where her bands
+// stand out. A spoke is a line through them. A tip is around the end of a vector, or of a line to a
+// closest approach. A leader that runs into an arrowhead's barbs seems to end there.
+pub table Ink | cost: Int | leader_cost: Int {
+  fringe      | 5         | 2
+  guide       | 10        | 5
+  spoke       | 30        | 15
+  vector      | 60        | 30
+  leader      | 80        | 40
+  tag         | 100       | 50
+  tip         | 400       | 30
+  barbs       | 400       | 300
+  hull        | 400       | 0
+  off_plot    | 1000      | 0
 }
 
 // What can make a tag mislead a reader. Each weight is one bit, so it's worse than all those above.
@@ -61,7 +63,13 @@ fn Owner.add(edit self, vessel: Int) {
 
 fn Owner.is_other_than(self, vessel: Int) -> Bool { self != :nobody and self != :only(vessel) }
 
-pub type Clutter { costs: List<Int>, hulls: List<Owner>, sectors: List<Owner>, tags: List<Bool> }
+pub type Clutter {
+  costs: List<Int>,
+  leader_costs: List<Int>,
+  hulls: List<Owner>,
+  sectors: List<Owner>,
+  tags: List<Bool>,
+}
 
 pub fn Clutter.new() -> Clutter {
   costs = List.filled_by(cells_across * cells_across, index => {
@@ -70,7 +78,13 @@ pub fn Clutter.new() -> Clutter {
   })
 
   owners = List.filled(costs.size, Owner.nobody)
-  Clutter { costs, hulls: owners, sectors: owners, tags: List.filled(costs.size, false) }
+  Clutter {
+    costs,
+    leader_costs: List.filled(costs.size, 0),
+    hulls: owners,
+    sectors: owners,
+    tags: List.filled(costs.size, false),
+  }
 }
 
 pub fn Clutter.add_disc(edit self, middle: Point, radius: F64, ink: Ink) {
@@ -192,9 +206,7 @@ fn Leader.extend(edit self, room: Clutter, length: Int) {
     @length = min(@length + 3, length)
     at = @anchor + @outward * F64(@length)
     index = cell_of(at.y) * cells_across + cell_of(at.x)
-
-    // A leader is thin, and has to start on a hull, which may be on the rim.
-    @cost += min(room.costs[index], Ink.tag.cost) / 2
+    @cost += room.leader_costs[index]
     if room.tags[index] { @faults |= Fault.leader_meets_tag.weight }
     if room.hulls[index].is_other_than(@vessel) {
       @faults |= Fault.leader_meets_hull.weight
@@ -219,7 +231,10 @@ fn beside(anchor: Point, outward: Point, gap: F64, size: Point) -> Rectangle {
   Rectangle { middle: anchor + outward * (gap + to_edge), size }
 }
 
-fn Clutter.mark(edit self, index: Int, ink: Ink) { @costs[index] = max(@costs[index], ink.cost) }
+fn Clutter.mark(edit self, index: Int, ink: Ink) {
+  @costs[index] = max(@costs[index], ink.cost)
+  @leader_costs[index] = max(@leader_costs[index], ink.leader_cost)
+}
 
 // Returns the cost of all the cells, and of the dearest.
 fn Clutter.cost_under(self, spot: Rectangle) -> (Int, Int) {
@@ -240,8 +255,6 @@ fn each_step(from: Point, to: Point, visit: fn(Point)) {
 
 // Visits the index of each cell whose middle is in the disc.
 fn each_cell_within(middle: Point, radius: F64, visit: fn(Int)) {
-  // A vector can run past the rim, and off the map. Nothing costs more than being off the plot.
-  if middle.length() - radius > plot_radius { return }
   each_cell(Rectangle { middle, size: vec2(radius, radius) * 2.0 }, (index, at) => {
     if (at - middle).length() <= radius { visit(index) }
   })

@@ -5,7 +5,7 @@ import ./approach { Limits }
 import ./encounter { Margins }
 import ./palette
 import ./sectors { Light }
-import ./svg { Font }
+import ./svg { Font, Point }
 import ./symbols
 
 data Entry { sample: Html, name: Text, detail: Text }
@@ -13,14 +13,15 @@ data Entry { sample: Html, name: Text, detail: Text }
 const columns = 4
 const row_height = 44.0
 
-// Draws it below the origin, and to the right.
-pub fn draw(margins: Margins, limits: Limits, width: F64) -> Html {
-  all = entries(margins, limits)
-  var strip = svg.card(
-    svg.origin,
-    vec2(width, F64(all.size.ceil_div(columns)) * row_height + 12.0),
-    palette.sea,
-  )
+// The ends of each sample line.
+const tail: Point = vec2(-16.0, 10.0)
+const tip: Point = vec2(16.0, -10.0)
+
+// Draws it below the origin, and to the right, and returns its height too.
+pub fn draw(margins: Margins, limits: Limits, has_cut_vector: Bool, width: F64) -> (Html, F64) {
+  all = entries(margins, limits) + if has_cut_vector { [cut_vector_entry()] } else { [] }
+  height = F64(all.size.ceil_div(columns)) * row_height + 12.0
+  var strip = svg.card(svg.origin, vec2(width, height), palette.sea)
   for index, entry in all {
     content = Html.join([
       entry.sample,
@@ -36,12 +37,10 @@ pub fn draw(margins: Margins, limits: Limits, width: F64) -> Html {
     strip.add(svg.group("entry", vec2(32.0, 28.0) + step, content))
   }
 
-  strip
+  (strip, height)
 }
 
 fn entries(margins: Margins, limits: Limits) -> List<Entry> {
-  (tail, tip) = (vec2(-16.0, 10.0), vec2(16.0, -10.0))
-  arrow = symbols.vector(tip - tail)
   masthead = svg.curve(Light.masthead.sector(), 17.0)
   [
     Entry {
@@ -65,7 +64,7 @@ fn entries(margins: Margins, limits: Limits) -> List<Entry> {
       detail: "head-on: both within {margins.head_on}°",
     },
     Entry {
-      sample: svg.group("track", tail, "{arrow.shaft}{arrow.head}"),
+      sample: track(is_cut: false),
       name: "Ground track",
       detail: "course and speed over ground",
     },
@@ -85,4 +84,18 @@ fn entries(margins: Margins, limits: Limits) -> List<Entry> {
       detail: "ends where she'll then lie from own ship",
     },
   ]
+}
+
+fn cut_vector_entry() -> Entry {
+  Entry {
+    sample: track(is_cut: true),
+    name: "Hollow arrowhead",
+    detail: "her ground track runs on past the rim",
+  }
+}
+
+fn track(is_cut: Bool) -> Html {
+  run = tip - tail
+  vector = symbols.Vector { along: run.normalize_or_zero(), length: run.length(), is_cut }
+  svg.group("track", tail, "{vector.draw_shaft()}{vector.draw_head()}")
 }

@@ -46,6 +46,7 @@ pub fn Plot.draw(self, situation: Scene, sightings: [Sighting]) -> Html {
   picture.add(@aboard("own", own, symbols.hull(palette.own_hull)))
   picture.add(@cut_at_rim(@over_hulls(vessels, risks)))
   picture.add(cards)
+  picture.add(@hollow_heads(vessels))
   picture
 }
 
@@ -61,15 +62,33 @@ fn Plot.under_hulls(self, vessels: [Vessel], risks: [Risk]) -> Html {
   for target in targets { marks.add(@aboard("target", target, fans[Int(target.kind)])) }
   for target in targets { marks.add(@line_of_sight(target)) }
   for risk in risks { marks.add(symbols.approach_line(risk.now, risk.closest)) }
-  for vessel in vessels { marks.add(@track(vessel, @arrow(vessel).shaft)) }
+  for vessel in vessels { marks.add(@track(vessel, @vector(own, vessel).draw_shaft())) }
   marks
 }
 
 fn Plot.over_hulls(self, vessels: [Vessel], risks: [Risk]) -> Html {
   var marks: Html = ""
   for risk in risks { marks.add(symbols.closest_point(risk.closest)) }
-  for vessel in vessels { marks.add(@track(vessel, @arrow(vessel).head)) }
+  for vessel in vessels {
+    vector = @vector(vessels[0], vessel)
+    marks.add(@track(vessel, if vector.is_cut { "" } else { vector.draw_head() }))
+  }
+
   marks
+}
+
+// These may be all that shows of a vector, so they aren't cut off at the rim, and go over
+// everything.
+fn Plot.hollow_heads(self, vessels: [Vessel]) -> Html {
+  var heads: Html = ""
+  for vessel in vessels {
+    vector = @vector(vessels[0], vessel)
+    if vector.is_cut {
+      heads.add(svg.group("cut", @position(vessel), vector.draw_head()))
+    }
+  }
+
+  heads
 }
 
 // A fitted scale leaves nothing to cut off.
@@ -146,10 +165,18 @@ fn Plot.track(self, vessel: Vessel, content: Html) -> Html {
   svg.group("track", @position(vessel), content)
 }
 
-fn Plot.arrow(self, vessel: Vessel) -> symbols.Arrow { symbols.vector(@motion(vessel)) }
+fn Plot.vector(self, own: Vessel, vessel: Vessel) -> symbols.Vector {
+  motion = svg.point(@frame.velocity(vessel) * @scale.pixels_per_knot())
+  (along, is_cut) = (motion.normalize_or_zero(), @scale.cuts_vector(own, vessel))
+  length = if is_cut { distance_to_rim(@position(vessel), along) } else { motion.length() }
+  symbols.Vector { along, length, is_cut }
+}
 
-fn Plot.motion(self, vessel: Vessel) -> Point {
-  svg.point(@frame.velocity(vessel) * @scale.pixels_per_knot())
+// Returns how far it is along a unit vector to where that leaves the plot.
+fn distance_to_rim(from: Point, along: Point) -> F64 {
+  // Rounding can put a vessel that's running along the rim a hair outside it.
+  half_chord = max(plot_radius.powi(2) - from.cross(along).powi(2), 0.0).sqrt()
+  half_chord - from.dot(along)
 }
 
 // Returns the leaders, and the cards. Own ship is the first of the vessels, so she chooses first,
@@ -190,10 +217,11 @@ fn Plot.clutter(self, vessels: [Vessel], risks: [Risk]) -> Clutter {
     room.add_disc(at, hull_radius, :hull)
     room.add_hull(index, at - keel, at + keel, hull_radius - half_keel)
 
-    motion = @motion(vessel)
-    head = motion - motion.normalize_or_zero() * (symbols.head_length / 2.0)
-    room.add_line(at, at + motion, :vector)
-    room.add_disc(at + head, tip_radius, :tip)
+    vector = @vector(vessels[0], vessel)
+    (tip, head) = (at + vector.tip(), vector.head())
+    room.add_line(at, tip, :vector)
+    room.add_disc(tip - head * 0.5, head.length() + 2.0, :tip)
+    room.add_disc(tip - head, head.length() * 0.7, :barbs)
   }
 
   for risk in risks {

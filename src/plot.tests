@@ -98,6 +98,20 @@ test "on any course, a vessel on the rim or near it has the arrowhead that she s
   expect_true_plots(Sample { ..written(text), range: 3 })
 }
 
+test "a leader goes past her hollow arrowhead to reach her hull" {
+  bearing = 17 * each(0..=21)
+  text = """
+    own A: east 0, north 0, heading 130, course 130, speed 10
+    target B: bearing {bearing}, range 3, heading {bearing}, course {bearing}, speed 15
+    """
+  sample = Sample { ..written(text), range: 3 }
+  for panel in both_panels(sample, sample.shapes()) {
+    [hull, card] = all(panel.shapes, "leader")[1].corners() else panic("a leader is one line")
+    past_her_side = hull + (card - hull).normalize_or_zero() * 8.0
+    expect gap_between([past_her_side, card], only(panel.shapes, "cut/hollow_head").corners()) > 1.0
+  }
+}
+
 test "a tag points at her own vessel, and not at the one beside her" {
   expect_clear_tags(written("""
     own Osprey: east 0, north 0, heading 000, course 000, speed 10
@@ -137,15 +151,21 @@ test "every tag in the example is clear of the other vessels" {
   expect_clear_tags(Sample { ..samples.named(:tideway), range: each(none, some(3), some(6)) })
 }
 
-test "every leader ends at her own hull, even if the plot is crowded" {
+test "every leader ends at her own hull, and hollow heads show, even if the plot is crowded" {
   var text = "own A: east 0, north 0, heading 20, course 30, speed 9\n"
   for index in 0..30 {
     place = "bearing {index * 137 % 90}, range {1 + index % 3}"
-    text.add("target B: {place}, heading {index * 12}, course 200, speed 12\n")
+    text.add("target B: {place}, heading {index * 12}, course {index * 7}, speed 12\n")
   }
 
   sample = Sample { ..written(text), range: each(none, some(3)) }
-  for panel in both_panels(sample, sample.shapes()) { panel.expect_leaders_end_at_hulls() }
+  for panel in both_panels(sample, sample.shapes()) {
+    panel.expect_leaders_end_at_hulls()
+    panel.expect_vectors()
+    if sample.range is none { continue }
+    first = panel.shapes.find_where(shape => shape.path == "cut") else panic("a vector is cut")
+    expect panel.shapes[first..].all(shape => shape.path.starts_with("cut"))
+  }
 }
 
 fn written(text: Str) -> Sample {

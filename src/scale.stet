@@ -52,7 +52,7 @@ fn fit(situation: Scene) -> Scale {
 
   var pixels_per_mile = target_radius / farthest
   for vessel in vessels {
-    reach = (own.offset_to(vessel) + vessel.velocity() * hours(vector_seconds)).length()
+    reach = range_to_tip(own, vessel, vector_seconds)
     if reach * pixels_per_mile > vector_radius { pixels_per_mile = vector_radius / reach }
   }
 
@@ -94,6 +94,15 @@ pub fn Scale.shows(self, miles: F64) -> Bool {
 
   range = @range else return true
   miles <= F64(range) + tie_allowance
+}
+
+// Whether a vessel is in the picture, and the tip of her vector is past the rim.
+pub fn Scale.cuts_vector(self, own: Vessel, vessel: Vessel) -> Bool {
+  @shows(own.range_to(vessel)) and not @shows(range_to_tip(own, vessel, @vector_seconds))
+}
+
+fn range_to_tip(own: Vessel, vessel: Vessel, seconds: Int) -> F64 {
+  (own.offset_to(vessel) + vessel.velocity() * hours(seconds)).length()
 }
 
 pub fn Scale.pixels_per_knot(self) -> F64 { @pixels_per_mile * hours(@vector_seconds) }

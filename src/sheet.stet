@@ -19,7 +19,7 @@ const width = 1440.0
 const margin = 40.0
 const inner_width = width - 2.0 * margin
 const key_top = 820.0
-const roster_top = 934.0
+const gap_below_key = 14.0
 
 pub fn draw(situation: Scene, margins: Margins, limits: Limits, range: Range? = none) -> Text {
   // With a range, no plot is drawn to any other scale.
@@ -37,6 +37,9 @@ pub fn draw(situation: Scene, margins: Margins, limits: Limits, range: Range? = 
   bow_up = Plot { frame: frame.bow_up(situation.own), scale: plot_scale, band: margins.band }
   bow_up_heading = "Own ship's frame: bow up, heading {bearing.show(situation.own.heading)}"
 
+  has_cut_vector = situation.vessels().any(vessel => plot_scale.cuts_vector(situation.own, vessel))
+  (strip, key_height) = key.draw(margins, limits, has_cut_vector, inner_width)
+  roster_top = key_top + key_height + gap_below_key
   listing = roster.draw(situation, sightings, margins, inner_width)
   title_font = Font { color: palette.ink, size: 28, weight: :bold }
   body: List<Html> = [
@@ -53,7 +56,7 @@ pub fn draw(situation: Scene, margins: Margins, limits: Limits, range: Range? = 
     }),
     panel("north-up", 375.0, "North up", north_up.draw(situation, sightings)),
     panel("bow-up", 1065.0, bow_up_heading, bow_up.draw(situation, sightings)),
-    svg.group("key", vec2(margin, key_top), key.draw(margins, limits, inner_width)),
+    svg.group("key", vec2(margin, key_top), strip),
     svg.group("roster", vec2(margin, roster_top), listing),
   ]
 

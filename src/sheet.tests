@@ -11,6 +11,11 @@ const tideway = """
   target Tern: east 4, north 5, heading 200, course 180, speed 6
   """
 
+const running_out = """
+  own Osprey: east 0, north 0, heading 000, course 000, speed 10
+  target Tern: bearing 180, range 3, heading 180, course 180, speed 15
+  """
+
 fn shapes_of(text: Str) -> List<Shape> {
   drawn.read(draw(scene_file.parse(text), usual_margins, usual_limits))
 }
@@ -284,8 +289,10 @@ test "the key gives the margins that were used" {
 
 test "no entry in the key runs into another, or off its card" {
   margins = Margins { band: 22.5, head_on: 22.5 }
-  shapes = drawn.read(draw(scene_file.parse(tideway), margins, widest_limits))
+  (text, range, count): (Str, Range?, Int) = each((tideway, none, 8), (running_out, some(3), 9))
+  shapes = drawn.read(draw(scene_file.parse(text), margins, widest_limits, range))
   (card, entries) = (only(shapes, "key/card"), all(shapes, "key/entry"))
+  expect entries.size == count
   for words in all(shapes, "key/entry/name") + all(shapes, "key/entry/detail") {
     expect card.holds(words)
     for entry in entries.filter(entry => entry.origin != words.origin) {
@@ -302,7 +309,11 @@ test "the note gives a short time in seconds" {
 }
 
 test "everything is on the page, and the plots, the key and the table are apart" {
-  shapes = samples.named(each(:tideway, :alone)).shapes()
+  shapes = each(
+    samples.named(:tideway).shapes(),
+    samples.named(:alone).shapes(),
+    shapes_at(3, running_out),
+  )
   page = only(shapes, "svg")
   size = size_of(page)
   expect page.tag.get("xmlns") == "http://www.w3.org/2000/svg"
@@ -320,7 +331,8 @@ test "everything is on the page, and the plots, the key and the table are apart"
     expect only(shapes, "scale").place().y < part.low.y and part.high.y < strip.low.y
   }
 
-  expect strip.high.y < listing.low.y
+  card = only(shapes, "key/card")
+  expect strip.high.y < listing.low.y and card.place().y + size_of(card).y < listing.low.y - 14.0
 }
 
 data Extent { low: svg.Point, high: svg.Point }
@@ -329,6 +341,7 @@ data Extent { low: svg.Point, high: svg.Point }
 fn extent(shapes: [Shape], group: Str) -> Extent {
   var points = List<svg.Point>()
   for shape in drawn.inside(shapes, group) {
+    if shape.clip is not none { continue }  // It only shows inside the rim.
     if shape.tag.name == "path" { points.extend(shape.corners()) }
     if shape.tag.name is "text" | "rect" { points.push(shape.place()) }
   }
@@ -401,6 +414,15 @@ test "a target beyond the range has no mark in either plot, and keeps her row an
   expect drawn.words(shapes, "roster/row/vessel") == ["Osprey", "1. Ferry", "2. Tern"]
   expect drawn.words(shapes, "roster/row/gives_way")[0] == "own"
   expect drawn.inside(shapes, "roster") == drawn.inside(shapes_of(text), "roster")
+}
+
+test "the key shows a hollow arrowhead as the plots do, beside its name" {
+  shapes = shapes_at(3, running_out)
+  entry = drawn.groups(shapes, "key/entry")[8]
+  expect only(entry, "name").words == "Hollow arrowhead"
+  for head in [only(entry, "track/hollow_head"), only(shapes, "bow-up/cut/hollow_head")] {
+    expect head.tag.get("fill") == "none" and head.tag.get("stroke") == palette.track
+  }
 }
 
 test "the note states the range, and how many targets are beyond it" {

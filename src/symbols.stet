@@ -78,27 +78,42 @@ pub fn leader(from: Point, to: Point, color: Str) -> Html {
   ])
 }
 
-pub const head_length = 12.0
+// A ground track, `length` pixels along a unit vector. If it's cut, it runs on past there.
+pub data Vector { along: Point, length: F64, is_cut: Bool }
 
-// The two parts of a vector, which a plot draws in different layers.
-pub data Arrow { shaft: Html, head: Html }
+pub fn Vector.tip(self) -> Point { @along * @length }
+
+// Returns the step from the arrowhead's neck to its tip. A solid one is no longer than the vector,
+// but a hollow one always has its full size.
+pub fn Vector.head(self) -> Point {
+  @along * if @is_cut { 14.0 } else { min(@length, 12.0) }
+}
 
 // A vessel that's stopped has no vector. The dark edge keeps one clear where it crosses a sector or
 // a hull.
-pub fn vector(tip: Point) -> Arrow {
-  along = tip.normalize() else return Arrow { shaft: "", head: "" }
-  head = min(tip.length(), head_length)
-  neck = tip - along * head
-  barb = along.perpendicular() * (head * 0.45)
-  arrowhead = "M{svg.pair(tip)} L{svg.pair(neck + barb)} L{svg.pair(neck - barb)} Z"
-  Arrow {
-    shaft: Html.join([
-      svg.line("edge", svg.origin, neck, Pen { color: palette.sea, width: 4.5 }),
-      svg.line("shaft", svg.origin, neck, Pen { color: palette.track, width: 2.5 }),
-    ]),
-    head: Html.join([
+pub fn Vector.draw_shaft(self) -> Html {
+  neck = @tip() - @head()
+  if @length == 0.0 or neck.dot(@along) < 0.0 { return "" }
+  Html.join([
+    svg.line("edge", svg.origin, neck, Pen { color: palette.sea, width: 4.5 }),
+    svg.line("shaft", svg.origin, neck, Pen { color: palette.track, width: 2.5 }),
+  ])
+}
+
+pub fn Vector.draw_head(self) -> Html {
+  (neck, barb) = (@tip() - @head(), @head().perpendicular() * 0.45)
+  arrowhead = "M{svg.pair(@tip())} L{svg.pair(neck + barb)} L{svg.pair(neck - barb)} Z"
+  if @is_cut {
+    Html.join([
+      svg.stroke("edge", arrowhead, Pen { color: palette.sea, width: 3.4 }),
+      svg.stroke("hollow_head", arrowhead, Pen { color: palette.track, width: 1.6 }),
+    ])
+  } else if @length > 0.0 {
+    Html.join([
       svg.stroke("edge", arrowhead, Pen { color: palette.sea, width: 2.0 }),
       svg.fill("arrowhead", arrowhead, palette.track),
-    ]),
+    ])
+  } else {
+    ""
   }
 }
