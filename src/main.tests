@@ -341,6 +341,31 @@ test "the answer key for other margins and limits, and vessels that are set side
   expect_key("--band 10 --cpa 0.25 --tcpa 30", scene, rows)
 }
 
+test "the answer key for ranges that are halfway, or exactly a tenth of a mile" with scenarios {
+  scene = """
+    own Osprey: east 0, north 0, heading 000, course 000, speed 10
+    target A: bearing 000, range 0.375, heading 180, course 180, speed 10
+    target B: bearing 010, range 0.375, heading 180, course 180, speed 10
+    target C: bearing 000, range 0.1, heading 180, course 180, speed 10
+    target D: bearing 010, range 0.1, heading 180, course 180, speed 10
+    target E: bearing 000, range 1.005, heading 180, course 180, speed 10
+    target F: bearing 000, range 0.0625, heading 180, course 180, speed 10
+    target G: bearing 010, range 0.0625, heading 180, course 180, speed 10
+    target H: bearing 000, range 0.3749, heading 180, course 180, speed 10
+    """
+  rows = """
+    1 | A | 0.38 | closing | 000.0 | 000.0 | head-on | 0.00 | 1.1 | both | 14
+    2 | B | 0.38 | closing | 010.0 | 010.0 | crossing | 0.07 | 1.1 | both | 8
+    3 | C | 0.10 | closing | 000.0 | 000.0 | head-on | 0.00 | 0.3 | both | 14
+    4 | D | 0.10 | closing | 010.0 | 010.0 | crossing | 0.02 | 0.3 | both | 8
+    5 | E | 1.01 | closing | 000.0 | 000.0 | head-on | 0.00 | 3.0 | both | 14
+    6 | F | 0.063 | closing | 000.0 | 000.0 | head-on | 0.00 | 0.2 | both | 14
+    7 | G | 0.063 | closing | 010.0 | 010.0 | crossing | 0.01 | 0.2 | both | 8
+    8 | H | 0.37 | closing | 000.0 | 000.0 | head-on | 0.00 | 1.1 | both | 14
+    """
+  expect_key("", scene, rows)
+}
+
 test "the answer key for no targets is just its header" with scenarios {
   expect_key("", "own Osprey: east 0, north 0, heading 000, course 000, speed 10\n", "")
 }
