@@ -1,7 +1,9 @@
+import random
 import ./approach { usual_limits }
 import ./bearing { Bearing }
 import ./encounter { usual_margins }
 import ./scene { Knots }
+import ./scene_file
 
 const northbound = Vessel { name: "Own", east: 0.0, north: 0.0, heading: 0, course: 0, speed: 10.0 }
 
@@ -89,4 +91,52 @@ test "the trend is what the range then does" (own: Vessel, other: Vessel, range:
 fn run(vessel: Vessel) -> (F64, F64) {
   course = (F64(vessel.course) / 10.0).to_radians()
   (vessel.speed * course.sin() * 1e-11, vessel.speed * course.cos() * 1e-11)
+}
+
+const units_per_mile = 10_000_000_000
+
+// Rounds in whole numbers, so that halfway is exactly halfway.
+fn model_figure(units: Int) -> Text {
+  (places, steps_per_mile) = if units < units_per_mile / 10 { (3, 1000) } else { (2, 100) }
+  step = units_per_mile / steps_per_mile
+  steps = (units + step / 2) / step
+  "{steps / steps_per_mile}.{(steps % steps_per_mile).zero_pad(places)}"
+}
+
+fn as_miles(units: Int) -> Text {
+  "{units / units_per_mile}.{(units % units_per_mile).zero_pad(10)}"
+}
+
+test "a range has one figure on any bearing, and halfway rounds up" (seed: u64) {
+  var rng = random.new(seed)
+  (east, north) = [(0, 0), (70, 40), (10_700, 10_700)][rng.below(3)]
+
+  // It's halfway between two figures or at 0.1, or else it's a hair to either side.
+  thousandth = units_per_mile / 1000
+  edge = each(
+    thousandth * (1 + rng.below(99)) + thousandth / 2,
+    thousandth * 100,
+    thousandth * (105 + 10 * rng.below(9000)),
+  )
+  units = edge + each(-1, 0, 1)
+
+  var places = List.filled_by(24, _ => {
+    tenths = rng.below(3600)
+    "bearing {tenths / 10}.{tenths % 10}, range {as_miles(units)}"
+  })
+
+  // The same distance, as the long side of a 3, 4, 5 triangle.
+  if units % 5 == 0 {
+    (x, y) = (east * units_per_mile + units / 5 * 3, north * units_per_mile + units / 5 * 4)
+    places.push("east {as_miles(x)}, north {as_miles(y)}")
+  }
+
+  var text = "own A: east {east}, north {north}, heading 0, course 0, speed 0\n"
+  for place in places {
+    text.add("target B: {place}, heading 0, course 0, speed 0\n")
+  }
+
+  for seen in sight_all(scene_file.parse(text), usual_margins, usual_limits) {
+    expect seen.range_figure() == model_figure(units)
+  }
 }
