@@ -25,6 +25,7 @@
 12. With `--range`, both plots have the scale that it sets, whatever is in the scene.
 13. Every tag's leader ends at its own vessel's hull.
 14. `--out` never replaces a file that reads as a scene.
+15. Targets at the same distance get the same range figure, on any bearing.
 
 ## Other rules
 ### Labels
@@ -83,6 +84,8 @@
   show a second. With no targets, the farthest range is taken as a mile. A stopped vessel has no
   vector. A solid arrowhead is drawn over any hull, so a slow vessel's still shows, though it's no
   longer than her vector.
+- A range has two decimals, or three if it's under 0.1, so 0.0996 is 0.100. One that's exactly halfway
+  rounds up, so 1.005 is 1.01 and 0.0625 is 0.063. Distances are told apart to ten decimals.
 - Targets are numbered in the order they're listed. A name or a title that doesn't fit on the sheet
   is cut short.
 - The control characters that the answer key turns into spaces are U+0000 to U+001F, and U+007F to

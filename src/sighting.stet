@@ -20,9 +20,15 @@ pub data Sighting {
   duty: Duty?,          // if there's a risk of collision
 }
 
-// In nautical miles.
+// Floats can leave a range that's exactly halfway, or exactly 0.1, a hair to either side, depending
+// on the bearing. This lifts it clear. It isn't a round number, or another range that someone could
+// write would be lifted onto the edge.
+const range_allowance = 1e-10 / 3.0
+
+// In nautical miles. A range that's exactly halfway rounds up.
 pub fn Sighting.range_figure(self) -> Text {
-  @range.to_fixed(if @range < 0.1 { 3 } else { 2 })
+  miles = @range + range_allowance
+  miles.to_fixed(if miles < 0.1 { 3 } else { 2 })
 }
 
 pub fn sight(own: Vessel, target: Vessel, margins: Margins, limits: Limits) -> Sighting {
