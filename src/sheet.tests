@@ -46,6 +46,17 @@ test "the rings measure the range" {
   }
 }
 
+test "a plot that's fitted to reach 3 miles has rings a mile apart" {
+  shapes = shapes_of("""
+    own Osprey: east 0, north 0, heading 000, course 000, speed 10
+    target Tern: bearing {each("000", "010")}, range 2.4, heading 000, course 000, speed 0
+    """)
+  expect only(shapes, "scale").words.starts_with("Range rings are 1 NM apart.")
+  for (panel, _) in panels {
+    expect all(shapes, "{panel}/ring").map(ring => ring.number("r")) == [100.0, 200.0]
+  }
+}
+
 fn hulls(shapes: [Shape], panel: Str) -> List<Shape> {
   all(shapes, "{panel}/own/hull") + all(shapes, "{panel}/target/hull")
 }
