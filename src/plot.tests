@@ -52,6 +52,14 @@ test "with a range, both plots are true to any vessels" (
   expect_true_plots(Sample { situation: samples.scene_of(own, [a, b]), margins, limits, range })
 }
 
+test "both plots are true to a target on any bearing, when a ring falls on the rim" {
+  (range, bearing) = (each("0.24", "0.4", "2.4", "4"), 10 * each(0..9))
+  expect_true_plots(written("""
+    own A: east 1.7, north -0.3, heading 0, course 0, speed 0
+    target B: bearing {bearing}, range {range}, heading 0, course 0, speed 0
+    """))
+}
+
 test "a vector that runs far past the rim is drawn, whichever way it points" {
   own = Vessel { name: "A", east: 0.0, north: 0.0, heading: 450, course: 0, speed: 1000.0 }
   (east, north, course) =
@@ -319,7 +327,8 @@ fn Panel.expect_rings(self) {
   step = rings[0].number("r")
   expect rings.size <= 5 and F64(rings.size + 1) * step > @radius - 0.05
   for index, ring in rings {
-    expect ring.origin == @middle and ring.number("r") <= @radius
+    // The rim stands for a ring that would be on it.
+    expect ring.origin == @middle and ring.number("r") < @radius
     expect (ring.number("r") - F64(index + 1) * step).abs() < 0.05
   }
 }

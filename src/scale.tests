@@ -46,6 +46,25 @@ test "every range reaches the rim, and has the closest round spacing that gives 
   }
 }
 
+test "a fitted plot has the rings that --range gives for its reach, on any bearing" {
+  place = each("east 0, north 0", "east 1.7, north -0.3", "east 10600, north -10600")
+  for hundredths in 25..=9600 {
+    // The plot reaches a quarter as far again as the target. A reach of six rings is on the edge.
+    miles = RingMiles.units(hundredths * 80)
+    is_on_the_edge = hundredths is 30 | 60 | 120 | 300 | 600 | 1200 | 3000 | 6000
+    turns = if is_on_the_edge { 360 } else { 1 }
+    for turn in 0..turns {
+      situation = scene_file.parse("""
+        own A: {place}, heading 0, course 0, speed 0
+        target B: bearing {(hundredths + turn) % 360}, range {miles}, heading 0, course 0, speed 0
+        """)
+      (fitted, chosen) = (choose(situation, none), choose(situation, RangeMiles.units(hundredths)))
+      expect (fitted.pixels_per_mile - chosen.pixels_per_mile).abs() < 1e-6
+      expect fitted.ring_miles == chosen.ring_miles
+    }
+  }
+}
+
 test "with a range, vectors show the longest round time in which nobody runs over half of it" {
   times = [1, 2, 5, 10, 20, 30, 60, 120, 180, 360, 600, 720, 1200, 1800, 3600]
   for hundredths in 25..=600 {
