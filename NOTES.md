@@ -4,9 +4,6 @@
 - **Should the sheet's table and the answer key leave out a target that's beyond `--range`?** They
   don't, since "the picture" is taken to mean the two plots. She keeps her number, her row and any
   risk.
-- **How far apart are the rings with `--range` 0.3, 0.6 or 1.2?** 0.1, 0.2 and 0.5 miles, just as 3
-  has rings a mile apart. A fitted plot that reaches exactly so far may have these or the next closer
-  spacing, depending on rounding.
 
 ## Rules that must always hold
 1. Every relative bearing is a whole number of tenths of a degree from 0 to 3599, measured clockwise
@@ -73,7 +70,8 @@
   way to the rim is partly or wholly under own ship's hull, though her sectors, tag and row still
   show. A vessel that's very slow beside the fastest has only a speck for a vector.
 - Range rings are 1, 2 or 5 times a power of ten miles apart: the least that makes fewer than six,
-  counting one on the rim.
+  counting one on the rim. That goes by the plot's reach alone, whether it's fitted or chosen. Plots
+  that reach 0.3, 0.6 and 1.2 miles have rings 0.1, 0.2 and 0.5 apart.
 - A vector is a ground track in both plots. In own ship's frame it's turned with the rest of the
   scene, and isn't relative to her.
 - Only a target with a risk has a line to her closest approach. It's relative to own ship in both

@@ -253,7 +253,9 @@ fn Plot.aboard(self, class: Str, vessel: Vessel, content: Html) -> Html {
 fn Plot.range_rings(self) -> Html {
   step = F64(@scale.ring_miles) * @scale.pixels_per_mile
   var rings: Html = "", radius = step
-  while radius < plot_radius {
+
+  // The rim stands for a ring that's on it, even if rounding leaves that a hair inside.
+  while radius < plot_radius - 0.01 {
     rings.add(
       "<circle class='ring' r='{svg.number(radius)}' fill='none' stroke='{palette.grid}' stroke-opacity='0.35'/>\n"
     )

@@ -68,7 +68,7 @@ fn at_range(range: Range, situation: Scene) -> Scale {
   miles = F64(range)
   Scale {
     pixels_per_mile: plot_radius / miles,
-    ring_miles: ring_interval(miles + tie_allowance),
+    ring_miles: ring_interval(miles),
     vector_seconds: vector_time(situation.vessels(), (0.5 + tie_allowance) * miles),
     range,
   }
@@ -109,12 +109,13 @@ pub fn Scale.pixels_per_knot(self) -> F64 { @pixels_per_mile * hours(@vector_sec
 
 fn hours(seconds: Int) -> F64 { F64(seconds) / 3600.0 }
 
-// Returns the least of 1, 2 or 5 times a power of ten that gives fewer than six rings.
+// Returns the least of 1, 2 or 5 times a power of ten that gives fewer than six rings, counting one
+// on the rim.
 fn ring_interval(radius_miles: F64) -> RingMiles {
   var power = RingMiles.units(1)
   loop {
     for factor in [1, 2, 5] {
-      if F64(power * factor) * 6.0 > radius_miles { return power * factor }
+      if F64(power * factor) * 6.0 > radius_miles + tie_allowance { return power * factor }
     }
 
     power = power * 10
@@ -131,5 +132,6 @@ pub proof fn one_range_gives_one_scale(range: Range, a: Scene, b: Scene) {
 }
 
 expect ring_interval(2.9) == 0.5
+expect ring_interval(3.0 - 1e-12) == 1
 expect ring_interval(3.1) == 1
 expect ring_interval(40_000.0) == 10_000
