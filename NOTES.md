@@ -1,9 +1,8 @@
 # Notes
 
 ## Open questions about the spec
-- **Should the sheet's table and the answer key leave out a target that's beyond `--range`?** They
-  don't, since "the picture" is taken to mean the two plots. She keeps her number, her row and any
-  risk.
+- **Should `--out` replace a file that it isn't allowed to read?** It doesn't, and exits with 3. Other
+  files are to be replaced as before, but this one might be a scene.
 
 ## Rules that must always hold
 1. Every relative bearing is a whole number of tenths of a degree from 0 to 3599, measured clockwise
@@ -92,14 +91,14 @@
   and bands, keeping leaders and tags apart, keeping her leader off other hulls, and last, covering
   no hull, tag or end of a line. She goes far from her vessel only for one of those. Leaders may
   cross each other, and any sector or line.
-- `--out` replaces its file whole or not at all. A file that can't be read might be a scene, so it's
-  left alone, with exit code 3.
+- `--out` replaces its file whole or not at all.
 
 ### With `--range`
 - A target is shown if she's at the range or nearer. That goes by her exact distance, give or take a
   billionth of a mile, so one at 3.004 is beyond a range of 3, though the table says 3.00.
 - A target beyond the range has no mark in either plot, even if her sectors, her vector or her line
-  to a closest approach would reach into it. Her speed still counts for the vectors' time.
+  to a closest approach would reach into it. Her speed still counts for the vectors' time. She
+  keeps her number, her row in the sheet's table and her line in the answer key.
 - Sectors, risk rings, vectors and lines are cut off at the rim. Hulls and tags stay whole, and on
   the page. There's less room at the rim, so a few large tags that are bunched there can overlap.
 - A hollow arrowhead has its tip on the rim, and its full size however slow she is. It's drawn over
