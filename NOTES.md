@@ -88,8 +88,8 @@
 - The control characters that the answer key turns into spaces are U+0000 to U+001F, and U+007F to
   U+009F.
 - A tag that has no clear place gives things up in this order: keeping off other targets' sectors
-  and bands, keeping leaders and tags apart, keeping her leader off other hulls, and last, covering
-  no hull, tag or end of a line. She goes far from her vessel only for one of those. Leaders may
+  and bands, keeping leaders and tags apart, keeping its leader off other hulls, and last, covering
+  no hull, tag or end of a line. It goes far from its vessel only for one of those. Leaders may
   cross each other, and any sector or line.
 - `--out` replaces its file whole or not at all.
 

@@ -6,10 +6,10 @@ import ./answer_key
 import ./approach { CpaLimit, TcpaLimit, usual_limits }
 import ./encounter { usual_margins }
 import ./scale { Range }
+import ./scene { Scene }
 import ./scene_file
 import ./sectors { Margin }
 import ./sheet
-import ./scene { Scene }
 
 // Draws a traffic situation as SVG, north up and in own ship's frame. SCENE, or standard input,
 // has a line for own ship and then one for each target, in nautical miles, degrees and knots.
@@ -21,7 +21,7 @@ import ./scene { Scene }
 //   target Skua: bearing 157.5, range 2, heading 020, course 030, speed 18, kind fishing
 data Options {
   scene: cli.FileOrDash?,
-  out: cli.FileOrDash?,  // save the output here, unless the file holds a scene, and don't print it
+  out: cli.FileOrDash?,  // save the output here, and don't print it. A scene is never replaced
   table: Bool,  // give an answer key in plain text, and not the diagram
   band: Margin = usual_margins.band,  // the doubt on each side of 22.5 degrees abaft the beam
   head_on: Margin = usual_margins.head_on,  // how far off each bow is still nearly ahead
