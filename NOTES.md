@@ -1,9 +1,5 @@
 # Notes
 
-## Open questions about the spec
-- **Should `--out` replace a file that it isn't allowed to read?** It doesn't, and exits with 3. Other
-  files are to be replaced as before, but this one might be a scene.
-
 ## Rules that must always hold
 1. Every relative bearing is a whole number of tenths of a degree from 0 to 3599, measured clockwise
    from the bow.
