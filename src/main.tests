@@ -482,3 +482,87 @@ test "the answer key at the greatest range" with scenarios {
   row = "1 | Tanker | 40.00 | closing | 000.7 | 000.7 | head-on | 0.50 | 80.0 | both | 14"
   expect_key("--range 96 --tcpa 90", scene, row)
 }
+
+const on_the_edges = """
+  own Osprey: east 0, north 0, heading 000, course 000, speed 10
+  target Tern: bearing 010, range 2, heading 190, course 190, speed 10
+  target Gannet: bearing 010.1, range 2, heading 190.1, course 190.1, speed 10
+  target Shag: bearing 112.4, range 1, heading 000, course 000, speed 10
+  target Skua: bearing 112.5, range 1, heading 000, course 000, speed 10
+  target Petrel: bearing 112.6, range 1, heading 000, course 000, speed 10
+  """
+
+test "the answer key for the edge of head-on, and a band with no width" with scenarios {
+  rows = """
+    1 | Tern | 2.00 | closing | 010.0 | 000.0 | head-on | 0.17 | 6.0 | both | 14
+    2 | Gannet | 2.00 | closing | 010.1 | 000.0 | crossing | 0.18 | 6.0 | own | 15
+    3 | Shag | 1.00 | steady | 112.4 | 292.4 | crossing | - | - | - | -
+    4 | Skua | 1.00 | steady | 112.5 | 292.5 | doubtful | - | - | - | -
+    5 | Petrel | 1.00 | steady | 112.6 | 292.6 | overtaking | - | - | - | -
+    """
+  expect_key("--head-on 10 --band 0", on_the_edges, rows)
+}
+
+test "the answer key for a scene that another editor saved, with odd names" with scenarios {
+  scene = """
+    \u{feff}# Saved by another editor
+    title Lesson 3: bearing 112.5 and the doubtful band
+
+    own Osprey: speed 10, course 360, heading 360, north -2, east 1
+    # target Tern: east 1, north 2, heading 180, course 180, speed 10
+    target Pilot: No. 1: east 4, north 1, heading 270, course 270, speed 10
+    target Sloop, kind sailing: bearing 360, range 4, heading 180, course 180, speed 6
+
+    """
+  rows = """
+    1 | Pilot: No. 1 | 4.24 | closing | 045.0 | 315.0 | crossing | 0.00 | 18.0 | own | 15
+    2 | Sloop, kind sailing | 4.00 | closing | 000.0 | 000.0 | head-on | 0.00 | 15.0 | both | 14
+    """
+  expect_key("--out -", scene.replace("\n", "\r\n"), rows)
+}
+
+const hard_to_round = """
+  own Osprey: east 0, north 0, heading 000, course 000, speed 10
+  target Halfway: east 1.005, north 1, heading 180, course 180, speed 6
+  target Creeping: bearing 000, range 0.04, heading 000, course 000, speed 9.95
+  target On station: bearing 000, range 0.04, heading 000, course 000, speed 9.96
+  target Close: bearing 090, range 0.0996, heading 000, course 000, speed 10
+  """
+
+test "the answer key for a halfway CPA, and a range that's barely closing" with scenarios {
+  rows = """
+    1 | Halfway | 1.42 | closing | 045.1 | 045.1 | crossing | 1.01 | 3.8 | - | -
+    2 | Creeping | 0.040 | closing | 000.0 | 180.0 | overtaking | 0.00 | 48.0 | own | 13
+    3 | On station | 0.040 | steady | 000.0 | 180.0 | overtaking | - | - | - | -
+    4 | Close | 0.100 | steady | 090.0 | 270.0 | crossing | - | - | - | -
+    """
+  expect_key("", hard_to_round, rows)
+}
+
+test "two vessels on one line, or a target within a metre, are refused" with scenarios {
+  with_tool(() => {
+    own = "own Osprey: east 0, north 0, heading 000, course 000, speed 10"
+    tern = "target Tern: bearing 000, range 4, heading 180, course 180, speed 10"
+    gannet = "target Gannet: east 3, north 3, heading 270, course 270, speed 10"
+    tender = "target Tender: bearing 090, range 0.0005, heading 000, course 000, speed 10"
+    expect run_command("--table", input: "{own}\n{tern} {gannet}\n")
+      == refusal(1, "line 2: the name has a field in it. Give each vessel or comment its own line")
+    expect run_command("", input: "{own}\n{tern}\n{tender}\n")
+      == refusal(1, "line 3: the target is within a metre of own ship, so she has no bearing")
+    expect run_command("missing.txt") == refusal(2, "\"missing.txt\": no such file or folder")
+  })
+}
+
+test "--out replaces another lesson's answer key, and makes no folder" with scenarios {
+  with_tool(() => {
+    write_file("lesson.txt", on_the_edges)
+    write_file("key.txt", run_command("--table", input: hard_to_round).stdout)
+    command = "lesson.txt --table --head-on 10 --band 0"
+    expect run_command("{command} --out key.txt") == CommandResult {}
+    expect read_file("key.txt") == run_command(command).stdout
+
+    expect run_command("lesson.txt --out sheets/lesson.svg")
+      == refusal(3, "the diagram wasn't written: \"sheets/lesson.svg\": no such file or folder")
+    expect read_file("sheets/lesson.svg") is none
+  })
+}
