@@ -5,7 +5,7 @@ import server/scenarios {
 }
 import ./drawn
 
-const tideway = """
+const two_targets = """
   # Skua is on the line 22.5° abaft own ship's starboard beam.
   title Crossing in a tideway
   own Osprey: east 0, north 0, heading 045, course 060, speed 12
@@ -14,7 +14,7 @@ const tideway = """
   """
 
 fn with_tool(steps: fn()) {
-  scenarios.run(main, autostart: false, files: [("in", tideway), ("old.svg", "old")], steps)
+  scenarios.run(main, autostart: false, files: [("in", two_targets), ("old.svg", "old")], steps)
 }
 
 fn refusal(exit_code: u8, message: Str) -> CommandResult {
@@ -26,8 +26,8 @@ test "a file or standard input is drawn, and printed or saved" with scenarios {
     printed = run_command("in")
     expect printed.exit_code == 0 and printed.stderr == ""
     expect printed.stdout.starts_with("<svg ") and printed.stdout.ends_with("</svg>\n")
-    expect run_command("", input: tideway) == printed
-    expect run_command("- -o -", input: tideway) == printed
+    expect run_command("", input: two_targets) == printed
+    expect run_command("- -o -", input: two_targets) == printed
     expect run_command("in -o old.svg") == CommandResult {}
     expect read_file("old.svg") == printed.stdout
   })
@@ -43,13 +43,13 @@ test "a failure says why, and changes no file" with scenarios {
     expect run_command("in -o ./in") == refusal(2, "--out would overwrite the scene")
     expect run_command("in -o no/x")
       == refusal(3, "the diagram wasn't written: \"no/x\": no such file or folder")
-    expect read_file("old.svg") == "old" and read_file("in") == tideway
+    expect read_file("old.svg") == "old" and read_file("in") == two_targets
   })
 }
 
 test "however a scene is given and --out is spelled, the scene survives" with scenarios {
   with_tool(() => {
-    text = each(tideway, "\u{feff}{tideway.replace("\n", "\r\n")}")
+    text = each(two_targets, "\u{feff}{two_targets.replace("\n", "\r\n")}")
     write_file("in", text)
     expect run_command("{each("in", "./in", "-", "")} -o {each("in", "./in")}", input: text)
       == refusal(2, "--out would overwrite the scene")
@@ -68,7 +68,7 @@ test "a lesson survives --out, when part of it or another lesson is piped in" wi
   with_tool(() => {
     write_file("lesson.txt", lesson)
     without_tern = lesson.lines().filter(line => not line.contains("Tern")).join("\n")
-    expect run_command("--table --out lesson.txt", input: each(without_tern, tideway))
+    expect run_command("--table --out lesson.txt", input: each(without_tern, two_targets))
       == refusal(2, "--out would overwrite the scene")
     expect read_file("lesson.txt") == lesson
     expect run_command("--table lesson.txt").stdout.replace("\t", " ").lines()[1..] == [
@@ -132,8 +132,8 @@ test "whatever fails, a lesson that --out names is left as it was" with scenario
 
 test "--out replaces any other file, even one of the scene's size" with scenarios {
   with_tool(() => {
-    write_file("old.svg", each("", "x".repeat(tideway.size), tideway + "x"))
-    expect run_command("{each("in", "-")} -o old.svg", input: tideway) == CommandResult {}
+    write_file("old.svg", each("", "x".repeat(two_targets.size), two_targets + "x"))
+    expect run_command("{each("in", "-")} -o old.svg", input: two_targets) == CommandResult {}
     expect read_file("old.svg") == run_command("in").stdout
   })
 }
@@ -212,7 +212,7 @@ test "whatever fails, the saved diagram is the old one or the new one" with scen
 }
 
 test "a damaged scene is drawn or refused" (position: u16, new_byte: u8?) {
-  var input = copy tideway.bytes
+  var input = copy two_targets.bytes
   index = Int(position) % input.size
   if new_byte is some(byte) { input[index] = byte } else { input.truncate(index) }
   situation = scene_file.parse(input.utf8_lossy()) catch _ { return }
@@ -384,12 +384,12 @@ test "no answer key is given for a wrong kind or a wrong limit" with scenarios {
 
 test "an answer key is saved with the same care as a diagram" with scenarios {
   with_tool(() => {
-    expect run_command("--table {each("in", "-")} -o ./in", input: tideway)
+    expect run_command("--table {each("in", "-")} -o ./in", input: two_targets)
       == refusal(2, "--out would overwrite the scene")
     expect run_command("--table -o old.svg", input: "own A: east 0").exit_code == 1
     expect run_command("--table in -o no/x")
       == refusal(3, "the answer key wasn't written: \"no/x\": no such file or folder")
-    expect read_file("old.svg") == "old" and read_file("in") == tideway
+    expect read_file("old.svg") == "old" and read_file("in") == two_targets
 
     expect run_command("--table in -o old.svg") == CommandResult {}
     expect read_file("old.svg") == run_command("--table in").stdout

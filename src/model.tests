@@ -130,7 +130,8 @@ pub fn in_words(gives_way: Str) -> Str {
   }
 }
 
-pub fn written(tenths: Int) -> Text { "{(F64(tenths) / 10.0).to_fixed(1).pad_start(5, '0')}°" }
+// Returns an angle as the sheet gives it, such as 045.0°.
+pub fn in_degrees(tenths: Int) -> Text { "{(F64(tenths) / 10.0).to_fixed(1).pad_start(5, '0')}°" }
 
 // Whether a target is in the plots. Her distance is judged to about a billionth of a mile.
 pub fn is_shown(own: Vessel, target: Vessel, range: Range?) -> Bool {

@@ -1,7 +1,6 @@
 // A mark that's in the right place still has to show, and in the color that gives it its meaning.
 import ./drawn { Shape, all, only }
 import ./samples
-import ./scale
 
 fn example() -> List<Shape> { samples.named(:tideway).shapes() }
 
@@ -77,8 +76,7 @@ test "the words outside the plots show too" {
 }
 
 test "nothing is hidden by what's drawn over it" {
-  range: scale.Range? = each(none, some(3))
-  sheet = samples.Sample { ..samples.named(:tideway), range }.shapes()
+  sheet = samples.named(:tideway, range: each(none, some(3))).shapes()
   shapes = drawn.inside(sheet, each("north-up", "bow-up"))
   for (under, over) in [
     ("own/stern", "own/band"),

@@ -7,7 +7,6 @@ import ./encounter { Margins }
 import ./model
 import ./samples { Sample }
 import ./scale { Range }
-import ./scene_file
 
 test "both plots are true to the example, and to awkward scenes" {
   expect_true_plots(samples.named(each(samples.Name.all)))
@@ -33,7 +32,7 @@ test "both plots are true to any vessels" (
 
 test "with a range, both plots are true to the example, and to awkward scenes" {
   range: Range = each(0.25, 2.3, 96)
-  expect_true_plots(Sample { ..samples.named(each(samples.Name.all)), range })
+  expect_true_plots(samples.named(each(samples.Name.all), range))
 }
 
 test "with a range, both plots are true to vessels inside the rim, on it and beyond" (seed: u64) {
@@ -54,7 +53,7 @@ test "with a range, both plots are true to any vessels" (
 
 test "both plots are true to a target on any bearing, when a ring falls on the rim" {
   (range, bearing) = (each("0.24", "0.4", "2.4", "4"), 10 * each(0..9))
-  expect_true_plots(written("""
+  expect_true_plots(samples.parse("""
     own A: east 1.7, north -0.3, heading 0, course 0, speed 0
     target B: bearing {bearing}, range {range}, heading 0, course 0, speed 0
     """))
@@ -65,20 +64,17 @@ test "a vector that runs far past the rim is drawn, whichever way it points" {
   (east, north, course) =
     each((0.0, 0.25, 0), (0.25, 0.0, 900), (0.0, -0.25, 1800), (-0.25, 0.0, 2700))
   situation = samples.scene_of(own, [Vessel { ..own, east, north, course }])
-  expect_true_plots(Sample { situation, margins: encounter.usual_margins, range: 0.25 })
+  expect_true_plots(Sample { situation, range: 0.25 })
 }
 
 test "a vessel that's running out over the rim doesn't look stopped" {
-  sample = Sample {
-    ..written("""
-      own Osprey: east 0, north 0, heading 000, course 000, speed 10
-      target Tern: bearing 090, range 3, heading 090, course 090, speed 15
-      target Skua: bearing 270, range 3, heading 270, course 270, speed 0
-      target Gannet: bearing 180, range 2.8, heading 160, course 190, speed 12
-      """),
-    range: 3,
-  }
-
+  text = """
+    own Osprey: east 0, north 0, heading 000, course 000, speed 10
+    target Tern: bearing 090, range 3, heading 090, course 090, speed 15
+    target Skua: bearing 270, range 3, heading 270, course 270, speed 0
+    target Gannet: bearing 180, range 2.8, heading 160, course 190, speed 12
+    """
+  sample = samples.parse(text, range: 3)
   for panel in both_panels(sample, sample.shapes()) {
     [tern, gannet] = all(panel.shapes, "cut/hollow_head") else panic("two heads are hollow")
     for (head, course) in [(tern, 90.0), (gannet, 190.0)] {
@@ -103,7 +99,7 @@ test "on any course, a vessel on the rim or near it has the arrowhead that she s
     text.add("target B: bearing {bearing}, range {range}, {motion}\n")
   }
 
-  expect_true_plots(Sample { ..written(text), range: 3 })
+  expect_true_plots(samples.parse(text, range: 3))
 }
 
 test "a leader goes past her hollow arrowhead to reach her hull" {
@@ -112,7 +108,7 @@ test "a leader goes past her hollow arrowhead to reach her hull" {
     own A: east 0, north 0, heading 130, course 130, speed 10
     target B: bearing {bearing}, range 3, heading {bearing}, course {bearing}, speed 15
     """
-  sample = Sample { ..written(text), range: 3 }
+  sample = samples.parse(text, range: 3)
   for panel in both_panels(sample, sample.shapes()) {
     [hull, card] = all(panel.shapes, "leader")[1].corners() else panic("a leader is one line")
     past_her_side = hull + (card - hull).normalize_or_zero() * 8.0
@@ -121,7 +117,7 @@ test "a leader goes past her hollow arrowhead to reach her hull" {
 }
 
 test "a tag points at her own vessel, and not at the one beside her" {
-  expect_clear_tags(written("""
+  expect_clear_tags(samples.parse("""
     own Osprey: east 0, north 0, heading 000, course 000, speed 10
     target Tern: bearing 210, range 2, heading 000, course 000, speed 15
     target Skua: bearing 220, range 2, heading 340, course 340, speed 20
@@ -129,7 +125,7 @@ test "a tag points at her own vessel, and not at the one beside her" {
 }
 
 test "three tags that are bunched at the rim don't change places" {
-  sample = written("""
+  sample = samples.parse("""
     own Osprey: east 0, north 0, heading 295, course 295, speed 10
     target Tern: bearing 150, range 2.5, heading 300, course 300, speed 13
     target Skua: bearing 140, range 2.5, heading 100, course 100, speed 8
@@ -139,7 +135,7 @@ test "three tags that are bunched at the rim don't change places" {
 }
 
 test "a wide tag keeps off her neighbor's sectors and leader" {
-  expect_clear_tags(written("""
+  expect_clear_tags(samples.parse("""
     own Osprey: east 0, north 0, heading 210, course 210, speed 16
     target Pride of Canterbury: bearing 130, range 0.5, heading 305, course 305, speed 14
     target Maersk Edinburgh: bearing 165, range 0.5, heading 020, course 020, speed 17
@@ -156,7 +152,7 @@ test "a tag keeps off the back of an arrowhead, as well as its tip" {
 }
 
 test "every tag in the example is clear of the other vessels" {
-  expect_clear_tags(Sample { ..samples.named(:tideway), range: each(none, some(3), some(6)) })
+  expect_clear_tags(samples.named(:tideway, range: each(none, some(3), some(6))))
 }
 
 test "every leader ends at her own hull, and hollow heads show, even if the plot is crowded" {
@@ -166,7 +162,7 @@ test "every leader ends at her own hull, and hollow heads show, even if the plot
     text.add("target B: {place}, heading {index * 12}, course {index * 7}, speed 12\n")
   }
 
-  sample = Sample { ..written(text), range: each(none, some(3)) }
+  sample = samples.parse(text, range: each(none, some(3)))
   for panel in both_panels(sample, sample.shapes()) {
     panel.expect_leaders_end_at_hulls()
     panel.expect_vectors()
@@ -174,10 +170,6 @@ test "every leader ends at her own hull, and hollow heads show, even if the plot
     first = panel.shapes.find_where(shape => shape.path == "cut") else panic("a vector is cut")
     expect panel.shapes[first..].all(shape => shape.path.starts_with("cut"))
   }
-}
-
-fn written(text: Str) -> Sample {
-  Sample { situation: scene_file.parse(text), margins: encounter.usual_margins }
 }
 
 fn expect_clear_tags(sample: Sample) {
@@ -216,7 +208,7 @@ fn expect_true_plots(sample: Sample) {
   expect all(shapes, "key/entry/track/hollow_head").size
     == min(all(shapes, "north-up/cut/hollow_head").size, 1)
 
-  heading = model.written(sample.situation.own.heading)
+  heading = model.in_degrees(sample.situation.own.heading)
   expect only(shapes, "north-up/caption").words == "North up"
   expect only(shapes, "bow-up/caption").words == "Own ship's frame: bow up, heading {heading}"
 }

@@ -4,7 +4,6 @@ import ./drawn { Shape, all, only }
 import ./encounter { Encounter }
 import ./model
 import ./samples { Sample }
-import ./scene_file
 
 test "the table is true to the example, and to awkward scenes" {
   expect_true_table(samples.named(each(samples.Name.all)))
@@ -28,7 +27,7 @@ test "the table is true to any vessels" (
 }
 
 test "the reasons go by the margins that the labels do" {
-  situation = scene_file.parse("""
+  sample = samples.parse("""
     own A: east 0, north 0, heading 0, course 0, speed 9
     target B: bearing 003, range 1, heading 183, course 188, speed 9
     target C: bearing 008, range 1, heading 188, course 188, speed 9
@@ -36,7 +35,7 @@ test "the reasons go by the margins that the labels do" {
     target E: bearing 110, range 1, heading 290, course 350, speed 9
     """)
   margins = Margins { band: each(0, 5, 10), head_on: each(0, 6, 10) }
-  expect_true_table(Sample { situation, margins })
+  expect_true_table(Sample { ..sample, margins })
 }
 
 test "no cell runs into the next, even with the longest figures and each reason" {
@@ -74,15 +73,15 @@ fn expect_true_table(sample: Sample) {
 
 fn expect_motion(row: [Shape], vessel: Vessel) {
   expect only(row, "kind").words == vessel.kind.name
-  expect only(row, "heading").words == model.written(vessel.heading)
-  expect only(row, "course").words == model.written(vessel.course)
+  expect only(row, "heading").words == model.in_degrees(vessel.heading)
+  expect only(row, "course").words == model.in_degrees(vessel.course)
   expect (figure(row, "speed", " kn") - vessel.speed).abs() < 0.0501
 }
 
 fn expect_findings(row: [Shape], own: Vessel, target: Vessel, margins: Margins) {
   meeting = model.meeting(own, target)
-  expect only(row, "relative").words == model.written(meeting.bearing)
-  expect only(row, "aspect").words == model.written(meeting.aspect)
+  expect only(row, "relative").words == model.in_degrees(meeting.bearing)
+  expect only(row, "aspect").words == model.in_degrees(meeting.aspect)
   expect only(row, "label").words == meeting.label(margins)
 
   range = (target.east - own.east).hypot(target.north - own.north)

@@ -1,4 +1,5 @@
-// Scenes for the tests that measure a whole diagram.
+// Scenes for the tests that measure a sheet. Such a test starts with a Sample, and `shapes` draws
+// it and reads it back.
 import random
 import vectors { Vec2, vec2 }
 import ./approach { Limits, usual_limits }
@@ -10,18 +11,39 @@ import ./scene { Scene, Vessel }
 import ./scene_file
 import ./sheet
 
+// A scene, and the options that it's drawn with.
 pub data Sample {
   situation: Scene,
-  margins: Margins,
+  margins: Margins = usual_margins,
   limits: Limits = usual_limits,
   range: Range? = none,
+}
+
+// Takes a scene as the instructor writes it.
+pub fn parse(text: Str, range: Range? = none) -> Sample {
+  situation = scene_file.parse(text) catch mistake { panic("{mistake.message()}") }
+  Sample { situation, range }
 }
 
 pub fn Sample.shapes(self) -> List<Shape> {
   drawn.read(sheet.draw(@situation, @margins, @limits, @range))
 }
 
-const example: [u8] = embed "../examples/tideway.txt"
+// Own ship heads east, so the two plots differ by a right angle. Tern is 5 miles off, on 036.9.
+pub const two_vessels = """
+  own Osprey: east 1, north 1, heading 090, course 120, speed 12
+  target Tern: east 4, north 5, heading 200, course 180, speed 6
+  """
+
+// At a range of 3, Tern is on the rim and has a hollow arrowhead.
+pub const running_out = """
+  own Osprey: east 0, north 0, heading 000, course 000, speed 10
+  target Tern: bearing 180, range 3, heading 180, course 180, speed 15
+  """
+
+pub const widest_limits = Limits { cpa: 20, tcpa: 600 }
+
+const tideway: [u8] = embed "../examples/tideway.txt"
 const own_line = "own A: east 0, north 0, heading 301.7, course 280, speed 8\n"
 
 pub type Name =
@@ -34,9 +56,9 @@ pub type Name =
   | barely_closing
   | every_duty
 
-pub fn named(name: Name) -> Sample {
+pub fn named(name: Name, range: Range? = none) -> Sample {
   text = match name {
-    :tideway => example.utf8_lossy()
+    :tideway => tideway.utf8_lossy()
     :alone => own_line
     :all_stopped => own_line.replace("speed 8", "speed 0")
       + "target B: east 1, north 2, heading 10, course 20, speed 0"
@@ -61,8 +83,7 @@ pub fn named(name: Name) -> Sample {
       """
   }
 
-  situation = scene_file.parse(text) catch mistake { panic("{mistake.message()}") }
-  Sample { situation, margins: usual_margins }
+  parse(text, range)
 }
 
 // Generated vessels lean toward the ends of their ranges, where many mistakes cancel out. This
@@ -98,7 +119,7 @@ pub fn scattered(seed: u64) -> Sample {
 
 // The same, but with each target steered to pass near own ship, so that her tag is a large one.
 pub fn converging(seed: u64) -> Sample {
-  var sample = Sample { ..scattered(seed), limits: Limits { cpa: 20, tcpa: 600 } }
+  var sample = Sample { ..scattered(seed), limits: widest_limits }
   own = copy sample.situation.own
   for edit target in sample.situation.targets {
     target.course = bearing.normalize(target.bearing_to(own) + target.course % 600 - 300)

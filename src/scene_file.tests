@@ -97,7 +97,7 @@ test "a name doesn't swallow a target whose fields are miswritten" {
 
 test "a vessel's line that runs into another is refused, even if it's miswritten" (vessel: Vessel) {
   set_time_limit(120s)
-  line = written("target", Vessel { ..vessel, name: "A" }).trim()
+  line = line_for("target", Vessel { ..vessel, name: "A" }).trim()
   by_bearing = "target A: bearing 010, range .5, {motion}"
   spellings = [line, by_bearing].flat_map(text => [
     Text(text),
@@ -184,17 +184,17 @@ test "the word kind doesn't make a name or a title look like a vessel" {
   expect situation.title == words and situation.own.name == words and situation.own.kind == :power
 }
 
-fn written(role: Str, vessel: Vessel) -> Text {
+fn line_for(role: Str, vessel: Vessel) -> Text {
   (heading, course) = (F64(vessel.heading) / 10.0, F64(vessel.course) / 10.0)
   "{role} {vessel.name}: east {vessel.east}, north {vessel.north}, heading {heading}, course {course}, speed {vessel.speed}, kind {vessel.kind}\n"
 }
 
 test "every vessel reads back as she was written, in order" (first: Vessel, others: List<Vessel>) {
   own = Vessel { ..first, name: "Own" }
-  var targets = List<Vessel>(), text = written("own", own)
+  var targets = List<Vessel>(), text = line_for("own", own)
   for index, other in others {
     target = Vessel { ..other, name: "No. {index}" }
-    line = written("target", target)
+    line = line_for("target", target)
     if own.range_to(target) * 1852.0 < 1.0 {
       expect parse(text + line) fails Mistake.at(_, :on_top_of_own_ship)
     } else {

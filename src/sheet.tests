@@ -1,32 +1,14 @@
-import ./approach { Limits, usual_limits }
 import ./drawn { Shape, all, direction, only, same_angle }
 import ./encounter { usual_margins }
-import ./samples { scene_of }
+import ./samples { Sample, running_out, scene_of, two_vessels, widest_limits }
 import ./scene { Vessel }
-import ./scene_file
 import ./sectors
 
-const tideway = """
-  own Osprey: east 1, north 1, heading 090, course 120, speed 12
-  target Tern: east 4, north 5, heading 200, course 180, speed 6
-  """
-
-const running_out = """
-  own Osprey: east 0, north 0, heading 000, course 000, speed 10
-  target Tern: bearing 180, range 3, heading 180, course 180, speed 15
-  """
-
-fn shapes_of(text: Str) -> List<Shape> {
-  drawn.read(draw(scene_file.parse(text), usual_margins, usual_limits))
-}
-
-const widest_limits = Limits { cpa: 20, tcpa: 600 }
-
-// Each panel's class, and the true direction at its top in `tideway`.
+// Each panel's class, and the true direction at its top in `two_vessels`.
 const panels: [(Str, F64); 2] = [("north-up", 0.0), ("bow-up", 90.0)]
 
 test "hulls point along their headings, and targets lie on their bearings" {
-  shapes = shapes_of(tideway)
+  shapes = samples.parse(two_vessels).shapes()
   for (panel, up) in panels {
     (own, target) = (only(shapes, "{panel}/own/hull"), only(shapes, "{panel}/target/hull"))
     expect same_angle(own.turn, 90.0 - up) and same_angle(target.turn, 200.0 - up)
@@ -38,7 +20,7 @@ test "hulls point along their headings, and targets lie on their bearings" {
 }
 
 test "the rings measure the range" {
-  shapes = shapes_of(tideway)
+  shapes = samples.parse(two_vessels).shapes()
   expect only(shapes, "scale").words.starts_with("Range rings are 2 NM apart.")
   for (panel, _) in panels {
     apart = only(shapes, "{panel}/target/hull").origin - only(shapes, "{panel}/own/hull").origin
@@ -47,10 +29,11 @@ test "the rings measure the range" {
 }
 
 test "a plot that's fitted to reach 3 miles has rings a mile apart" {
-  shapes = shapes_of("""
+  shapes = samples.parse("""
     own Osprey: east 0, north 0, heading 000, course 000, speed 10
     target Tern: bearing {each("000", "010")}, range 2.4, heading 000, course 000, speed 0
     """)
+    .shapes()
   expect only(shapes, "scale").words.starts_with("Range rings are 1 NM apart.")
   for (panel, _) in panels {
     expect all(shapes, "{panel}/ring").map(ring => ring.number("r")) == [100.0, 200.0]
@@ -63,7 +46,7 @@ fn hulls(shapes: [Shape], panel: Str) -> List<Shape> {
 
 test "vessels are inside both plots, and as far apart in each" (own: Vessel, a: Vessel, b: Vessel) {
   situation = scene_of(own, [a, b])
-  shapes = drawn.read(draw(situation, usual_margins, usual_limits))
+  shapes = Sample { situation }.shapes()
   (left, right) = (hulls(shapes, "north-up"), hulls(shapes, "bow-up"))
   expect left.size == situation.targets.size + 1 and right.size == left.size
   for i in 0..left.size {
@@ -78,7 +61,7 @@ test "vessels are inside both plots, and as far apart in each" (own: Vessel, a: 
 test "sectors and bands follow the heading" (own: Vessel, other: Vessel, band: sectors.Margin) {
   target = Vessel { ..other, east: 1.0, north: 0.0 }
   situation = scene_of(Vessel { ..own, east: 0.0, north: 0.0 }, [target])
-  shapes = drawn.read(draw(situation, Margins { ..usual_margins, band }, usual_limits))
+  shapes = Sample { situation, margins: Margins { ..usual_margins, band } }.shapes()
   for (panel, up) in [("north-up", 0), ("bow-up", own.heading)] {
     for (role, vessel) in [("own", own), ("target", target)] {
       bow = F64(vessel.heading - up) / 10.0
@@ -98,13 +81,13 @@ test "sectors and bands follow the heading" (own: Vessel, other: Vessel, band: s
 }
 
 test "the sidelights have their own colors" {
-  shapes = shapes_of(tideway)
+  shapes = samples.parse(two_vessels).shapes()
   expect only(shapes, "bow-up/own/green").tag.get("fill") == "#1fd17a"
   expect only(shapes, "bow-up/own/red").tag.get("fill") == "#ff4545"
 }
 
 test "vectors follow the course, and are as long as the run that the note gives" {
-  shapes = shapes_of(tideway)
+  shapes = samples.parse(two_vessels).shapes()
   expect only(shapes, "scale").words.contains("Vectors show 12 minutes of motion")
   for (panel, up) in panels {
     mile = all(shapes, "{panel}/ring")[0].number("r") / 2.0
@@ -120,15 +103,16 @@ test "vectors follow the course, and are as long as the run that the note gives"
 }
 
 test "a vessel that's stopped has no vector" {
-  shapes = shapes_of(tideway.replace("speed 6", "speed 0"))
+  shapes = samples.parse(two_vessels.replace("speed 6", "speed 0")).shapes()
   expect all(shapes, "north-up/track/arrowhead").size == 1
 }
 
 test "a yacht that meets a fast ferry has a vector that can be seen" {
-  shapes = shapes_of("""
+  shapes = samples.parse("""
     own Yacht: east 0, north 0, heading 030, course 035, speed 3
     target Ferry: bearing 100, range 4, heading 290, course 290, speed 28
     """)
+    .shapes()
   for (panel, _) in panels {
     head = shapes.find_where(shape => shape.path == "{panel}/track/arrowhead")
       else panic("she has a vector")
@@ -140,7 +124,7 @@ test "a yacht that meets a fast ferry has a vector that can be seen" {
 }
 
 test "vectors stay inside the plot" (own: Vessel, a: Vessel, b: Vessel) {
-  shapes = drawn.read(draw(scene_of(own, [a, b]), usual_margins, usual_limits))
+  shapes = Sample { situation: scene_of(own, [a, b]) }.shapes()
   for (panel, _) in panels {
     middle = only(shapes, "{panel}/own/hull").origin
     for arrow in all(shapes, "{panel}/track/arrowhead") {
@@ -149,10 +133,8 @@ test "vectors stay inside the plot" (own: Vessel, a: Vessel, b: Vessel) {
   }
 }
 
-const five_meetings: [u8] = embed "../examples/tideway.txt"
-
 test "each target has one tag in each plot, and no tag hides another or a hull" {
-  shapes = shapes_of(five_meetings.utf8_lossy())
+  shapes = samples.named(:tideway).shapes()
   for (panel, _) in panels {
     expect drawn.words(shapes, "{panel}/tag/name")
       == ["Osprey", "1. Tern", "2. Gannet", "3. Skua", "4. Petrel", "5. Puffin"]
@@ -173,13 +155,13 @@ test "four vessels don't crowd a plot, so no tag hides another or a hull" (seed:
 }
 
 test "three of the largest tags find room, even if their vessels are bunched" {
-  situation = scene_file.parse("""
+  sample = samples.parse("""
     own Own: east 0, north 0, heading 214, course 79, speed 15, kind sailing
     target Tern: bearing 121, range 1.5, heading 301, course 307, speed 19, kind sailing
     target Skua: bearing 95, range 2.2, heading 275, course 291, speed 29, kind sailing
     target Auk: bearing 118, range 2.2, heading 298, course 326, speed 30, kind sailing
     """)
-  expect_tags_apart(drawn.read(draw(situation, usual_margins, widest_limits)))
+  expect_tags_apart(Sample { ..sample, limits: widest_limits }.shapes())
 }
 
 fn expect_tags_apart(shapes: [Shape]) {
@@ -194,7 +176,7 @@ fn expect_tags_apart(shapes: [Shape]) {
 }
 
 test "tags keep off the vectors where there's room" {
-  shapes = shapes_of(five_meetings.utf8_lossy())
+  shapes = samples.named(:tideway).shapes()
   for (panel, _) in panels {
     for arrow in all(shapes, "{panel}/track/arrowhead") {
       along = [0.25, 0.5, 0.75, 1.0].map(part => arrow.origin.mix(arrow.corners()[0], part))
@@ -213,7 +195,7 @@ test "a crowded plot has every tag, and none is on top of a vessel" {
     )
   }
 
-  shapes = shapes_of(text)
+  shapes = samples.parse(text).shapes()
   for (panel, _) in panels {
     cards = all(shapes, "{panel}/tag/card")
     expect cards.size == 31
@@ -255,7 +237,7 @@ test "the labels match a model, all around the compass" (own: Vessel, headings: 
   }
 
   situation = scene_of(Vessel { ..own, east: 0.0, north: 0.0 }, targets)
-  shapes = drawn.read(draw(situation, usual_margins, usual_limits))
+  shapes = Sample { situation }.shapes()
   expected = targets.map(
     target => Text(
       model_label(
@@ -272,12 +254,14 @@ test "the labels match a model, all around the compass" (own: Vessel, headings: 
 }
 
 test "a name can't add markup, or run out of the plot" {
-  shapes = shapes_of(tideway.replace("Osprey", "<g>&'\u{1}").replace("Tern", "W".repeat(500)))
+  shapes = samples.parse(
+    two_vessels.replace("Osprey", "<g>&'\u{1}").replace("Tern", "W".repeat(500))
+  ).shapes()
   expect drawn.words(shapes, "bow-up/tag/name") == ["<g>&'\u{fffd}", "1. WWWWWWW…"]
 }
 
 test "the table gives each vessel's figures" {
-  shapes = shapes_of(tideway)
+  shapes = samples.parse(two_vessels).shapes()
   expect drawn.words(shapes, "roster/row/vessel") == ["Osprey", "1. Tern"]
   expect drawn.words(shapes, "roster/row/heading") == ["090.0°", "200.0°"]
   expect drawn.words(shapes, "roster/row/course") == ["120.0°", "180.0°"]
@@ -291,8 +275,8 @@ test "the table gives each vessel's figures" {
 }
 
 test "the key gives the margins that were used" {
-  shapes =
-    drawn.read(draw(scene_file.parse(tideway), Margins { band: 2.5, head_on: 3 }, usual_limits))
+  margins = Margins { band: 2.5, head_on: 3 }
+  shapes = Sample { ..samples.parse(two_vessels), margins }.shapes()
   details = drawn.words(shapes, "key/entry/detail")
   expect details[0] == "placed by heading" and details[4] == "course and speed over ground"
   expect details.has("22.5° ± 2.5° abaft the beam") and details.has("head-on: both within 3.0°")
@@ -300,8 +284,8 @@ test "the key gives the margins that were used" {
 
 test "no entry in the key runs into another, or off its card" {
   margins = Margins { band: 22.5, head_on: 22.5 }
-  (text, range, count): (Str, Range?, Int) = each((tideway, none, 8), (running_out, some(3), 9))
-  shapes = drawn.read(draw(scene_file.parse(text), margins, widest_limits, range))
+  (text, range, count): (Str, Range?, Int) = each((two_vessels, none, 8), (running_out, some(3), 9))
+  shapes = Sample { ..samples.parse(text, range), margins, limits: widest_limits }.shapes()
   (card, entries) = (only(shapes, "key/card"), all(shapes, "key/entry"))
   expect entries.size == count
   for words in all(shapes, "key/entry/name") + all(shapes, "key/entry/detail") {
@@ -315,7 +299,8 @@ test "no entry in the key runs into another, or off its card" {
 
 test "the note gives a short time in seconds" {
   (range, time) = each(("0.004", "1 second"), ("0.2", "30 seconds"), ("0.4", "1 minute"))
-  shapes = shapes_of(tideway.replace("east 4, north 5", "bearing 0, range {range}"))
+  shapes =
+    samples.parse(two_vessels.replace("east 4, north 5", "bearing 0, range {range}")).shapes()
   expect only(shapes, "scale").words.contains("Vectors show {time} of motion")
 }
 
@@ -323,7 +308,7 @@ test "everything is on the page, and the plots, the key and the table are apart"
   shapes = each(
     samples.named(:tideway).shapes(),
     samples.named(:alone).shapes(),
-    shapes_at(3, running_out),
+    samples.parse(running_out, range: 3).shapes(),
   )
   page = only(shapes, "svg")
   size = size_of(page)
@@ -366,23 +351,24 @@ fn extent(shapes: [Shape], group: Str) -> Extent {
 }
 
 test "the title is shown, and is cut short if it doesn't fit" {
-  titled = shapes_of("title A & B\n{tideway}")
+  titled = samples.parse("title A & B\n{two_vessels}").shapes()
   expect drawn.words(titled, "title") == ["A & B", "A & B"]  // the file's, and the one that's drawn
 
-  long = shapes_of("title {"W".repeat(99)}\n{tideway.replace("Tern", "W".repeat(99))}")
+  long =
+    samples.parse("title {"W".repeat(99)}\n{two_vessels.replace("Tern", "W".repeat(99))}").shapes()
   expect drawn.words(long, "title")[1] == "{"W".repeat(47)}…"
   expect drawn.words(long, "roster/row/vessel")[1] == "1. {"W".repeat(13)}…"
 }
 
 test "a title in wide letters is cut short before the edge of the page" {
   // In bold Arial, Щ is 1.019 times as wide as the font's size.
-  title = drawn.all(shapes_of("title {"Щ".repeat(60)}\n{tideway}"), "title")[1]
+  title = drawn.all(samples.parse("title {"Щ".repeat(60)}\n{two_vessels}").shapes(), "title")[1]
   expect title.place().x + 1.019 * title.number("font-size") * F64(title.words.char_count()) < width
 }
 
 test "each sample in the key is beside its own name, and the band is as wide as was asked" {
-  shapes =
-    drawn.read(draw(scene_file.parse(tideway), Margins { band: 20, head_on: 3 }, widest_limits))
+  margins = Margins { band: 20, head_on: 3 }
+  shapes = Sample { ..samples.parse(two_vessels), margins, limits: widest_limits }.shapes()
   entries = drawn.groups(shapes, "key/entry")
   for (name, class) in [
     ("Light sectors", "green"),
@@ -407,14 +393,14 @@ test "each sample in the key is beside its own name, and the band is as wide as 
   expect all(shapes, "key/entry/band")[0].spans(92.5, 132.5)
 }
 
-fn shapes_at(range: Range, text: Str) -> List<Shape> {
-  drawn.read(draw(scene_file.parse(text), usual_margins, usual_limits, range))
-}
-
 test "a target beyond the range has no mark in either plot, and keeps her row and her number" {
   ferry = "target Ferry: bearing 100, range 3.004, heading 280, course 280, speed 12"
-  text = tideway.replace("target", "{ferry}\ntarget").replace("east 4, north 5", "east 2, north 2")
-  (shapes, without_her) = (shapes_at(3, text), shapes_at(3, text.replace(ferry, "")))
+  text =
+    two_vessels.replace("target", "{ferry}\ntarget").replace("east 4, north 5", "east 2, north 2")
+  (shapes, without_her) = (
+    samples.parse(text, range: 3).shapes(),
+    samples.parse(text.replace(ferry, ""), range: 3).shapes(),
+  )
   for (panel, _) in panels {
     expect drawn.words(shapes, "{panel}/tag/name") == ["Osprey", "2. Tern"]
     (found, wanted) = (drawn.inside(shapes, panel), drawn.inside(without_her, panel))
@@ -424,11 +410,11 @@ test "a target beyond the range has no mark in either plot, and keeps her row an
 
   expect drawn.words(shapes, "roster/row/vessel") == ["Osprey", "1. Ferry", "2. Tern"]
   expect drawn.words(shapes, "roster/row/gives_way")[0] == "own"
-  expect drawn.inside(shapes, "roster") == drawn.inside(shapes_of(text), "roster")
+  expect drawn.inside(shapes, "roster") == drawn.inside(samples.parse(text).shapes(), "roster")
 }
 
 test "the key shows a hollow arrowhead as the plots do, beside its name" {
-  shapes = shapes_at(3, running_out)
+  shapes = samples.parse(running_out, range: 3).shapes()
   entry = drawn.groups(shapes, "key/entry")[8]
   expect only(entry, "name").words == "Hollow arrowhead"
   for head in [only(entry, "track/hollow_head"), only(shapes, "bow-up/cut/hollow_head")] {
@@ -443,7 +429,7 @@ test "the note states the range, and how many targets are beyond it" {
     (2.8, "The range is 2.8 NM, and 1 target is beyond it."),
     (0.25, "The range is 0.25 NM, and 5 targets are beyond it."),
   )
-  note = only(shapes_at(range, five_meetings.utf8_lossy()), "scale").words
+  note = only(samples.named(:tideway, range).shapes(), "scale").words
   expect note.ends_with("of motion over the ground. {ending}")
 }
 
@@ -461,7 +447,7 @@ test "hulls and the largest tags are whole and on the page, even if the rim is c
     )
   }
 
-  shapes = shapes_at(1, text)
+  shapes = samples.parse(text, range: 1).shapes()
   (top, bottom) = (only(shapes, "scale").place().y, only(shapes, "key/card").place().y)
   for (panel, _) in panels {
     (cards, outlines) = (all(shapes, "{panel}/tag/card"), hulls(shapes, panel))
