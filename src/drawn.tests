@@ -1,23 +1,24 @@
 // Reads a finished diagram back, so that tests can measure what a viewer would see.
 import html
-import vectors { Vec2, vec2 }
+import vectors { vec2 }
+import ./geometry { Point, Rectangle, direction, same_angle, turned }
 
 // An element, with the classes of the groups around it and its own, as in "bow-up/own/hull".
 pub data Shape {
   path: Text,
   tag: html.Tag,
   words: Text = "",
-  origin: Vec2<F64>,   // on the page
+  origin: Point,       // on the page
   turn: F64,           // in degrees clockwise
   clip: Disc? = none,  // the only part of the page where it shows
 }
 
-pub data Disc { middle: Vec2<F64>, radius: F64 }
+pub data Disc { middle: Point, radius: F64 }
 
 pub fn read(diagram: Str) -> List<Shape> {
   check_nesting(diagram)
   var shapes = List<Shape>()
-  var open: List<(Text, Vec2<F64>, F64, Disc?)> = [("", vec2(0.0, 0.0), 0.0, none)]
+  var open: List<(Text, Point, F64, Disc?)> = [("", vec2(0.0, 0.0), 0.0, none)]
   for token in html.tokens(diagram) {
     (around, origin, turn, clip) = open.last() else panic("a group was closed twice")
     match token {
@@ -133,46 +134,54 @@ pub fn Shape.number(self, attribute: Str) -> F64 {
 }
 
 // Returns where on the page a text's baseline is anchored, or a rectangle's top left corner is.
-pub fn Shape.place(self) -> Vec2<F64> { @origin + turned(vec2(@number("x"), @number("y")), @turn) }
+pub fn Shape.place(self) -> Point { @origin + turned(vec2(@number("x"), @number("y")), @turn) }
 
 // Returns where on the page a circle's middle is.
-pub fn Shape.middle(self) -> Vec2<F64> {
-  @origin + turned(vec2(@number("cx"), @number("cy")), @turn)
+pub fn Shape.middle(self) -> Point { @origin + turned(vec2(@number("cx"), @number("cy")), @turn) }
+
+// Returns the part of the page that a rect covers, such as a card, or for the svg, the whole page.
+pub fn Shape.rectangle(self) -> Rectangle {
+  low = if @tag.get("x") is none { @origin } else { @place() }
+  Rectangle { low, high: low + vec2(@number("width"), @number("height")) }
 }
 
-// Returns where a text starts and ends across the page. Arial's letters average half their size.
-pub fn Shape.text_span(self) -> (F64, F64) {
-  width = 0.5 * @number("font-size") * F64(@words.char_count())
-  left = @place().x - match @tag.get("text-anchor") else "start" {
+// Returns the corners of a rect or a path, on the page.
+pub fn Shape.outline(self) -> List<Point> {
+  if @tag.name == "rect" { @rectangle().corners() } else { @corners() }
+}
+
+// Returns the part of the page that a text of this width covers. It reaches `above` and `below` its
+// baseline by those fractions of its size.
+pub fn Shape.text_rectangle(self, width: F64, above: F64, below: F64) -> Rectangle {
+  (at, size) = (@place(), @number("font-size"))
+  left = at.x - match @tag.get("text-anchor") else "start" {
     "end" => width
     "middle" => width / 2.0
     else => 0.0
   }
 
-  (left, left + width)
+  Rectangle { low: vec2(left, at.y - above * size), high: vec2(left + width, at.y + below * size) }
 }
 
-// Whether a text is inside this rectangle.
-pub fn Shape.holds(self, text: Shape) -> Bool {
-  (corner, baseline) = (@place(), text.place().y)
-  (left, right) = text.text_span()
-  corner.x < left
-    and right < corner.x + @number("width")
-    and corner.y < baseline - 0.7 * text.number("font-size")
-    and baseline < corner.y + @number("height")
+// Returns about where a text's letters are. Arial's average half their size across.
+pub fn Shape.letters(self) -> Rectangle {
+  @text_rectangle(0.5 * @number("font-size") * F64(@words.char_count()), above: 0.7, below: 0.0)
 }
+
+// Whether a text is inside this rect.
+pub fn Shape.holds(self, text: Shape) -> Bool { @rectangle().encloses(text.letters()) }
 
 // Returns the points of the path's numbers, in pairs, as steps from its origin on the page.
-pub fn Shape.points(self) -> List<Vec2<F64>> {
+pub fn Shape.points(self) -> List<Point> {
   numbers(@tag.get("d") else "").chunks(2).map(pair => turned(vec2(pair[0], pair[1]), @turn))
 }
 
 // Returns where on the page each of the path's steps ends.
-pub fn Shape.corners(self) -> List<Vec2<F64>> {
+pub fn Shape.corners(self) -> List<Point> {
   path = @tag.get("d") else panic("{@path} isn't a path")
   commands = path.bytes.filter(byte => byte.is_letter())
   operands = path.split_in(ascii_set_where(c => c.is_letter())).list()[1..].map(numbers)
-  var corners = List<Vec2<F64>>(), pen = vec2(0.0, 0.0)
+  var corners = List<Point>(), pen = vec2(0.0, 0.0)
   for index, command in commands {
     pen = match (command, operands[index][..]) {
       ('M' | 'L', [x, y]) | ('Q', [_, _, x, y]) | ('A', [_, _, _, _, _, x, y]) => vec2(x, y)
@@ -202,16 +211,4 @@ pub fn Shape.spans(self, from: F64, to: F64) -> Bool {
     and (large == 1.0) == (to - from > 180.0)
     and same_angle(direction(vec2(x, y)) + @turn, from)
     and same_angle(direction(vec2(end_x, end_y)) + @turn, to)
-}
-
-fn turned(v: Vec2<F64>, degrees: F64) -> Vec2<F64> {
-  v.rotate(vec2(degrees.to_radians().cos(), degrees.to_radians().sin()))
-}
-
-// Returns a step's direction on the page, in degrees clockwise from the top.
-pub fn direction(step: Vec2<F64>) -> F64 { step.x.atan2(-step.y).to_degrees() }
-
-pub fn same_angle(a: F64, b: F64) -> Bool {
-  turns = (a - b) / 360.0
-  (turns - turns.round()).abs() * 360.0 < 0.03
 }

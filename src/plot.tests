@@ -4,6 +4,7 @@ import random
 import ./approach { Limits }
 import ./drawn { Shape, all, only }
 import ./encounter { Margins }
+import ./geometry { are_apart, gap_between }
 import ./model
 import ./samples { Sample }
 import ./scale { Range }
@@ -79,7 +80,7 @@ test "a vessel that's running out over the rim doesn't look stopped" {
     [tern, gannet] = all(panel.shapes, "cut/hollow_head") else panic("two heads are hollow")
     for (head, course) in [(tern, 90.0), (gannet, 190.0)] {
       [tip, left, right] = head.corners() else panic("an arrowhead is a triangle")
-      expect (drawn.direction(tip - left.mix(right, 0.5)) - course).to_radians().cos() > 0.9999
+      expect (geometry.direction(tip - left.mix(right, 0.5)) - course).to_radians().cos() > 0.9999
     }
 
     expect only(panel.shapes, "track/arrowhead").origin == panel.middle
@@ -496,7 +497,7 @@ fn Panel.expect_risks(self) {
     miles = model.offset_after(own, target, model.closest_approach(own, target).1)
     closest = @middle + (@step(90.0, miles.x) + @step(0.0, miles.y)) * @pixels_per_mile
     expect is_line(lines[index], at, closest) and is_at(ends[index].middle(), closest)
-    expect all(@shapes, "tag/card").all(card => not covers(card, closest))
+    expect all(@shapes, "tag/card").all(card => are_apart(card.outline(), [closest]))
   }
 }
 
@@ -507,30 +508,16 @@ fn Panel.expect_arrowheads_uncovered(self) {
     if head.path is not "track/arrowhead" | "cut/hollow_head" { continue }
     [tip, left, right] = head.corners() else panic("an arrowhead is a triangle")
     middle = (tip + left + right) / 3.0
-    on_top = @shapes[index..].filter(later => covers(later, middle)).map(later => later.path)
-    expect on_top == []
+    for later in @shapes[index..] {
+      if later.path is "own/hull" | "target/hull" | "tag/card" {
+        expect are_apart(later.outline(), [middle])
+      }
+    }
+
     if head.path == "cut/hollow_head" {
-      expect all(@shapes, "tag/card")
-        .all(card => gap_between(outline_of(card), head.corners()) > 0.0)
+      expect all(@shapes, "tag/card").all(card => are_apart(card.outline(), head.outline()))
     }
   }
-}
-
-// Whether a shape is a hull or a card, and the point is inside its corners.
-fn covers(shape: Shape, point: Point) -> Bool {
-  if shape.path == "tag/card" {
-    from = point - shape.place()
-    return 0.0 < from.x < shape.number("width") and 0.0 < from.y < shape.number("height")
-  }
-
-  if not shape.path.ends_with("/hull") { return false }
-  corners = shape.corners()
-  for index in 1..corners.size {
-    edge = corners[index] - corners[index - 1]
-    if edge.cross(point - corners[index - 1]) < 0.0 { return false }
-  }
-
-  true
 }
 
 // Each target's sectors fit, as does each vector, and the scale isn't much smaller than that needs.
@@ -577,8 +564,7 @@ fn Panel.expect_tags(self) {
     expect_duty(tags[index], if index == 0 { none } else { @duty_of(vessel)?.0 })
 
     // The words are on the card, and the card is on the plot.
-    size = vec2(card.number("width"), card.number("height"))
-    middle = card.place() + size * 0.5
+    (size, middle) = (card.rectangle().size(), card.rectangle().middle())
     expect (middle - @middle).length() < @radius
     expect card.holds(label) and name.place().y + 10.0 < label.place().y
     for words in [name, label] {
@@ -594,9 +580,9 @@ fn Panel.expect_tags(self) {
 
 // Each leader runs straight from the middle of her own hull to the middle of her card.
 fn Panel.expect_leaders_end_at_hulls(self) {
-  (leaders, cards) = (all(@shapes, "leader"), all(@shapes, "tag/card").map(outline_of))
+  (leaders, cards) = (all(@shapes, "leader"), all(@shapes, "tag/card"))
   for index, vessel in @vessels() {
-    expect is_line(leaders[index], @place_of(vessel), cards[index][0].mix(cards[index][2], 0.5))
+    expect is_line(leaders[index], @place_of(vessel), cards[index].rectangle().middle())
   }
 }
 
@@ -610,42 +596,19 @@ fn Panel.has_room(self) -> Bool {
 // sectors or bands.
 fn Panel.expect_tags_clear(self) {
   (hulls, leaders) = (@aboard("hull"), all(@shapes, "leader"))
-  cards = all(@shapes, "tag/card").map(outline_of)
+  cards = all(@shapes, "tag/card")
   for index, card in cards {
     leader = leaders[index].corners()
     for other, hull in hulls {
       if other == index { continue }
-      expect gap_between(leader, hull.corners()) > 1.0
-      expect gap_between(leader, cards[other]) > 1.0
-      expect gap_between(card, hull.corners()) > 0.0 and gap_between(card, cards[other]) > 0.0
+      expect gap_between(leader, hull.outline()) > 1.0
+      expect gap_between(leader, cards[other].outline()) > 1.0
+      expect are_apart(card.outline(), hull.outline())
+      expect are_apart(card.outline(), cards[other].outline())
       if other == 0 { continue }
-      nearest = hull.origin.max(card[0]).min(card[2])
-      expect (nearest - hull.origin).length() > all(@shapes, "target/band")[0].arc_radius()
+      expect card.rectangle().distance_to(hull.origin) > all(@shapes, "target/band")[0].arc_radius()
     }
   }
-}
-
-// Returns a card's corners, clockwise from the top left.
-fn outline_of(card: Shape) -> List<Point> {
-  size = vec2(card.number("width"), card.number("height"))
-  [vec2(0.0, 0.0), vec2(1.0, 0.0), vec2(1.0, 1.0), vec2(0.0, 1.0)].map(
-    part => card.place() + size.times(part)
-  )
-}
-
-// Returns the width of the widest strip that runs between two convex outlines, along a side of
-// either. It's negative if they overlap.
-fn gap_between(a: [Point], b: [Point]) -> F64 {
-  var widest = -F64.infinity()
-  for (near, far) in [(a, b), (b, a)] {
-    for index, corner in near {
-      along = (near[(index + 1) % near.size] - corner).normalize() else continue
-      outside = far.map(point => (point - corner).cross(along)).min() else panic("it has corners")
-      widest = max(widest, outside)
-    }
-  }
-
-  widest
 }
 
 // A tag says who gives way just if there's a risk, on a strip below the label.

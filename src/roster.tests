@@ -2,6 +2,7 @@
 import ./approach { Limits }
 import ./drawn { Shape, all, only }
 import ./encounter { Encounter }
+import ./geometry { Rectangle, are_apart }
 import ./model
 import ./samples { Sample }
 
@@ -147,29 +148,10 @@ fn expect_layout(rows: [List<Shape>]) {
   }
 }
 
-data Area { left: F64, right: F64, top: F64, bottom: F64 }
-
 // Text is taken to be as wide as `lettering` says, which is tested against a real font.
-fn area_of(shape: Shape) -> Area {
-  at = shape.place()
-  if shape.tag.name == "rect" {
-    return Area {
-      left: at.x,
-      right: at.x + shape.number("width"),
-      top: at.y,
-      bottom: at.y + shape.number("height"),
-    }
-  }
-
-  size = shape.number("font-size")
-  width = lettering.width(shape.words, font) * size / F64(font.size)
-  left = at.x - match shape.tag.get("text-anchor") else "start" {
-    "end" => width
-    "middle" => width / 2.0
-    else => 0.0
-  }
-
-  Area { left, right: left + width, top: at.y - 0.9 * size, bottom: at.y + 0.25 * size }
+fn room_for(text: Shape) -> Rectangle {
+  width = lettering.width(text.words, font) * text.number("font-size") / F64(font.size)
+  text.text_rectangle(width, above: 0.9, below: 0.25)
 }
 
 // Each cell is on the page, between its row's dividers, and clear of the others. A card is checked
@@ -179,18 +161,13 @@ fn expect_nothing_overlaps(rows: [List<Shape>], page: Shape) {
   for row in rows {
     cards = row.filter(shape => shape.tag.name == "rect")
     words = row.filter(shape => shape.words != "" and not cards.any(card => card.holds(shape)))
-    areas = (cards + words).map(area_of)
+    areas = cards.map(card => card.rectangle()) + words.map(room_for)
     bottom = only(row, "divider").corners()[0].y
     expect bottom < page.number("height")
+    between_dividers = Rectangle { low: vec2(0.0, top), high: vec2(page.number("width"), bottom) }
     for index, area in areas {
-      expect 0.0 < area.left and area.right < page.number("width")
-      expect top < area.top and area.bottom < bottom
-      expect areas[..index].all(other => {
-        other.right < area.left
-          or area.right < other.left
-          or other.bottom < area.top
-          or area.bottom < other.top
-      })
+      expect between_dividers.encloses(area)
+      expect areas[..index].all(other => are_apart(area.corners(), other.corners()))
     }
 
     top = bottom

@@ -1,5 +1,6 @@
-import ./drawn { Shape, all, direction, only, same_angle }
+import ./drawn { Shape, all, only }
 import ./encounter { usual_margins }
+import ./geometry { Rectangle, are_apart, direction, same_angle }
 import ./samples { Sample, running_out, scene_of, two_vessels, widest_limits }
 import ./scene { Vessel }
 import ./sectors
@@ -144,8 +145,12 @@ test "each target has one tag in each plot, and no tag hides another or a hull" 
     cards = all(shapes, "{panel}/tag/card")
     for index, card in cards {
       expect card.tag.get("fill") == hulls(shapes, panel)[index].tag.get("fill")
-      for hull in hulls(shapes, panel) { expect are_apart(card, hull.origin, vec2(28.0, 28.0)) }
-      for other in cards[..index] { expect are_apart(card, other.origin, size_of(other)) }
+      for hull in hulls(shapes, panel) {
+        square = Rectangle.around([hull.origin - vec2(14.0, 14.0), hull.origin + vec2(14.0, 14.0)])
+        expect are_apart(card.outline(), square.corners())
+      }
+
+      for other in cards[..index] { expect are_apart(card.outline(), other.outline()) }
     }
   }
 }
@@ -169,8 +174,8 @@ fn expect_tags_apart(shapes: [Shape]) {
     cards = all(shapes, "{panel}/tag/card")
     outlines = hulls(shapes, panel).flat_map(hull => hull.corners())
     for index, card in cards {
-      expect outlines.all(corner => are_apart(card, corner, svg.origin))
-      for other in cards[..index] { expect are_apart(card, other.origin, size_of(other)) }
+      expect outlines.all(corner => are_apart(card.outline(), [corner]))
+      for other in cards[..index] { expect are_apart(card.outline(), other.outline()) }
     }
   }
 }
@@ -181,7 +186,7 @@ test "tags keep off the vectors where there's room" {
     for arrow in all(shapes, "{panel}/track/arrowhead") {
       along = [0.25, 0.5, 0.75, 1.0].map(part => arrow.origin.mix(arrow.corners()[0], part))
       for card in all(shapes, "{panel}/tag/card") {
-        expect along.all(point => are_apart(card, point, svg.origin))
+        expect along.all(point => are_apart(card.outline(), [point]))
       }
     }
   }
@@ -200,16 +205,9 @@ test "a crowded plot has every tag, and none is on top of a vessel" {
     cards = all(shapes, "{panel}/tag/card")
     expect cards.size == 31
     for hull in hulls(shapes, panel) {
-      expect cards.all(card => are_apart(card, hull.origin, svg.origin))
+      expect cards.all(card => are_apart(card.outline(), [hull.origin]))
     }
   }
-}
-
-fn size_of(card: Shape) -> svg.Point { vec2(card.number("width"), card.number("height")) }
-
-fn are_apart(card: Shape, middle: svg.Point, size: svg.Point) -> Bool {
-  gap = (card.origin - middle).abs() - (size_of(card) + size) * 0.5
-  gap.x > 0.0 or gap.y > 0.0
 }
 
 // The label by plane geometry, which shares nothing with the program. The angles are in degrees off
@@ -292,7 +290,7 @@ test "no entry in the key runs into another, or off its card" {
     expect card.holds(words)
     for entry in entries.filter(entry => entry.origin != words.origin) {
       step = entry.origin - words.origin
-      expect step.y.abs() >= 40.0 or step.x < 0.0 or words.text_span().1 < entry.origin.x - 20.0
+      expect step.y.abs() >= 40.0 or step.x < 0.0 or words.letters().high.x < entry.origin.x - 20.0
     }
   }
 }
@@ -311,10 +309,10 @@ test "everything is on the page, and the plots, the key and the table are apart"
     samples.parse(running_out, range: 3).shapes(),
   )
   page = only(shapes, "svg")
-  size = size_of(page)
+  size = page.rectangle().size()
   expect page.tag.get("xmlns") == "http://www.w3.org/2000/svg"
   expect drawn.numbers(page.tag.get("viewbox") else "") == [0.0, 0.0, size.x, size.y]
-  expect size_of(only(shapes, "rect")) == size
+  expect only(shapes, "rect").rectangle() == page.rectangle()
 
   (left, right) = (extent(shapes, "north-up"), extent(shapes, "bow-up"))
   (strip, listing) = (extent(shapes, "key"), extent(shapes, "roster"))
@@ -328,13 +326,11 @@ test "everything is on the page, and the plots, the key and the table are apart"
   }
 
   card = only(shapes, "key/card")
-  expect strip.high.y < listing.low.y and card.place().y + size_of(card).y < listing.low.y - 14.0
+  expect strip.high.y < listing.low.y and card.rectangle().high.y < listing.low.y - 14.0
 }
 
-data Extent { low: svg.Point, high: svg.Point }
-
-// Returns the box around a group's paths, and the points that its words are anchored at.
-fn extent(shapes: [Shape], group: Str) -> Extent {
+// Returns the rectangle around a group's paths, and the points that its words are anchored at.
+fn extent(shapes: [Shape], group: Str) -> Rectangle {
   var points = List<svg.Point>()
   for shape in drawn.inside(shapes, group) {
     if shape.clip is not none { continue }  // It only shows inside the rim.
@@ -342,12 +338,7 @@ fn extent(shapes: [Shape], group: Str) -> Extent {
     if shape.tag.name is "text" | "rect" { points.push(shape.place()) }
   }
 
-  var box = Extent { low: points[0], high: points[0] }
-  for point in points {
-    box = Extent { low: box.low.min(point), high: box.high.max(point) }
-  }
-
-  box
+  Rectangle.around(points)
 }
 
 test "the title is shown, and is cut short if it doesn't fit" {
@@ -453,8 +444,7 @@ test "hulls and the largest tags are whole and on the page, even if the rim is c
     (cards, outlines) = (all(shapes, "{panel}/tag/card"), hulls(shapes, panel))
     expect cards.size == 73 and outlines.size == 73
     expect (cards + outlines).all(shape => shape.clip is none)
-    corners = outlines.flat_map(hull => hull.corners())
-      + cards.flat_map(card => [card.place(), card.place() + size_of(card)])
+    corners = (cards + outlines).flat_map(shape => shape.outline())
     expect corners.all(corner => 0.0 < corner.x < width and top < corner.y < bottom)
   }
 }
