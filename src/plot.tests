@@ -1,11 +1,11 @@
-// Measures the marks in both plots against the scene, as a reader with a ruler would. The scale is
-// taken from the rings and the note, and the geometry shares nothing with the program's.
+// Measures the marks in both plots against the scene.
 import random
 import ./approach { Limits }
 import ./drawn { Shape, all, only }
 import ./encounter { Margins }
 import ./geometry { are_apart, gap_between }
 import ./model
+import ./panels { Panel, degrees, is_at, is_line }
 import ./samples { Sample }
 import ./scale { Range }
 
@@ -76,7 +76,7 @@ test "a vessel that's running out over the rim doesn't look stopped" {
     target Gannet: bearing 180, range 2.8, heading 160, course 190, speed 12
     """
   sample = samples.parse(text, range: 3)
-  for panel in both_panels(sample, sample.shapes()) {
+  for panel in panels.both(sample) {
     [tern, gannet] = all(panel.shapes, "cut/hollow_head") else panic("two heads are hollow")
     for (head, course) in [(tern, 90.0), (gannet, 190.0)] {
       [tip, left, right] = head.corners() else panic("an arrowhead is a triangle")
@@ -110,7 +110,7 @@ test "a leader goes past her hollow arrowhead to reach her hull" {
     target B: bearing {bearing}, range 3, heading {bearing}, course {bearing}, speed 15
     """
   sample = samples.parse(text, range: 3)
-  for panel in both_panels(sample, sample.shapes()) {
+  for panel in panels.both(sample) {
     [hull, card] = all(panel.shapes, "leader")[1].corners() else panic("a leader is one line")
     past_her_side = hull + (card - hull).normalize_or_zero() * 8.0
     expect gap_between([past_her_side, card], only(panel.shapes, "cut/hollow_head").corners()) > 1.0
@@ -164,7 +164,7 @@ test "every leader ends at her own hull, and hollow heads show, even if the plot
   }
 
   sample = samples.parse(text, range: each(none, some(3)))
-  for panel in both_panels(sample, sample.shapes()) {
+  for panel in panels.both(sample) {
     panel.expect_leaders_end_at_hulls()
     panel.expect_vectors()
     if sample.range is none { continue }
@@ -174,22 +174,15 @@ test "every leader ends at her own hull, and hollow heads show, even if the plot
 }
 
 fn expect_clear_tags(sample: Sample) {
-  for panel in both_panels(sample, sample.shapes()) {
+  for panel in panels.both(sample) {
     panel.expect_tags_clear()
     panel.expect_leaders_end_at_hulls()
   }
 }
 
-fn both_panels(sample: Sample, sheet: [Shape]) -> List<Panel> {
-  [
-    read_panel(sample, sheet, "north-up", 0.0),
-    read_panel(sample, sheet, "bow-up", degrees(sample.situation.own.heading)),
-  ]
-}
-
 fn expect_true_plots(sample: Sample) {
   shapes = sample.shapes()
-  for panel in both_panels(sample, shapes) {
+  for panel in panels.read_both(sample, shapes) {
     panel.expect_rings()
     panel.expect_hulls()
     panel.expect_sectors()
@@ -212,107 +205,6 @@ fn expect_true_plots(sample: Sample) {
   heading = model.in_degrees(sample.situation.own.heading)
   expect only(shapes, "north-up/caption").words == "North up"
   expect only(shapes, "bow-up/caption").words == "Own ship's frame: bow up, heading {heading}"
-}
-
-data Panel {
-  sample: Sample,
-  shapes: List<Shape>,  // with paths that start inside the panel
-  up: F64,              // the true direction that should be at the top
-  middle: Point,
-  radius: F64,
-  pixels_per_mile: F64,
-  vector_hours: F64,
-}
-
-fn read_panel(sample: Sample, sheet: [Shape], name: Str, up: F64) -> Panel {
-  shapes = drawn.inside(sheet, name)
-  sea = only(shapes, "circle")
-  note = only(sheet, "scale").words
-  (ring_miles, vector_hours) = read_note(note, ending_of_note(sample))
-  ring_pixels = all(shapes, "ring")[0].number("r")
-  pixels_per_mile =
-    sample.range.map(range => sea.number("r") / F64(range)) else (ring_pixels / ring_miles)
-  expect (ring_miles * pixels_per_mile - ring_pixels).abs() < 0.006
-  Panel {
-    sample,
-    shapes,
-    up,
-    middle: sea.origin,
-    radius: sea.number("r"),
-    pixels_per_mile,
-    vector_hours,
-  }
-}
-
-// Returns what the note should say about the range, after its two usual sentences.
-fn ending_of_note(sample: Sample) -> Text {
-  range = sample.range else return ""
-  own = sample.situation.own
-  rest = match sample.situation.targets.count(target => not model.is_shown(own, target, range)) {
-    0 => "."
-    1 => ", and 1 target is beyond it."
-    beyond => ", and {beyond} targets are beyond it."
-  }
-
-  " The range is {F64(range)} NM{rest}"
-}
-
-// Returns the miles between rings, and the hours that a vector shows.
-fn read_note(note: Str, ending: Str) -> (F64, F64) {
-  ["Range", "rings", "are", miles, "NM", "apart.", "Vectors", "show", count, unit, ..] =
-    note.words().list() else panic("an unknown note")
-  expect note.ends_with("{unit} of motion over the ground.{ending}")
-  expect unit.ends_with("s") == (count != "1")
-  per_hour = match unit.trim_suffix("s") {
-    "second" => 3600.0
-    "minute" => 60.0
-    else => panic("an unknown unit")
-  }
-
-  (drawn.numbers(miles)[0], drawn.numbers(count)[0] / per_hour)
-}
-
-fn degrees(tenths: Int) -> F64 { F64(tenths) / 10.0 }
-
-// Returns a step on the page, in a true direction.
-fn Panel.step(self, direction: F64, pixels: F64) -> Point {
-  radians = (direction - @up).to_radians()
-  vec2(radians.sin(), -radians.cos()) * pixels
-}
-
-// Returns where on the page a vessel belongs.
-fn Panel.place_of(self, vessel: Vessel) -> Point {
-  own = @sample.situation.own
-  miles = @step(90.0, vessel.east - own.east) + @step(0.0, vessel.north - own.north)
-  @middle + miles * @pixels_per_mile
-}
-
-// Returns the numbers of the targets that should be in the plot.
-fn Panel.numbers(self) -> List<Int> {
-  var numbers = List<Int>()
-  for index, target in @sample.situation.targets {
-    if model.is_shown(@sample.situation.own, target, @sample.range) { numbers.push(index + 1) }
-  }
-
-  numbers
-}
-
-fn Panel.targets(self) -> List<Vessel> {
-  @numbers().map(number => @sample.situation.targets[number - 1])
-}
-
-fn Panel.vessels(self) -> List<Vessel> { [@sample.situation.own] + @targets() }
-
-// Returns each vessel's shapes of one class, own ship's first.
-fn Panel.aboard(self, class: Str) -> List<Shape> {
-  all(@shapes, "own/{class}") + all(@shapes, "target/{class}")
-}
-
-// The file has hundredths of a pixel, and the scale is read from a ring that may be 50 pixels out.
-fn is_at(found: Point, wanted: Point) -> Bool { (found - wanted).length() < 0.06 }
-
-fn is_line(line: Shape, from: Point, to: Point) -> Bool {
-  line.corners() is [start, end] and is_at(start, from) and is_at(end, to)
 }
 
 fn Panel.expect_rings(self) {
@@ -404,12 +296,6 @@ fn Panel.expect_lines_of_sight(self) {
   for index, target in @targets() { expect is_line(lines[index], @middle, @place_of(target)) }
 }
 
-// Returns where on the page her ground track takes a vessel, in the time that the note gives.
-fn Panel.tip_of(self, vessel: Vessel) -> Point {
-  miles = vessel.speed * @vector_hours
-  @place_of(vessel) + @step(degrees(vessel.course), miles * @pixels_per_mile)
-}
-
 fn Panel.expect_vectors(self) {
   tracks = drawn.groups(@shapes, "track")
   expect tracks.size == 2 * @vessels().size  // all the shafts, and then all the heads
@@ -475,10 +361,6 @@ fn Panel.expect_cut_vector(self, vessel: Vessel, track: [Shape], cut: [Shape]) {
   } else {
     expect room > -0.06 and is_line(only(track, "shaft"), at, neck)
   }
-}
-
-fn Panel.duty_of(self, target: Vessel) -> (Str, Int)? {
-  model.duty(@sample.situation.own, target, @sample.margins, @sample.limits)
 }
 
 // Just the targets with a risk are ringed, and have a line to their closest approach.
