@@ -86,6 +86,17 @@ pub fn named(name: Name, range: Range? = none) -> Sample {
   parse(text, range)
 }
 
+// Thirty targets in one quarter of the plot, at up to 3 miles, which leaves no room for their tags.
+pub fn crowded(range: Range?) -> Sample {
+  var text = "own A: east 0, north 0, heading 20, course 30, speed 9\n"
+  for index in 0..30 {
+    place = "bearing {index * 137 % 90}, range {1 + index % 3}"
+    text.add("target B: {place}, heading {index * 12}, course {index * 7}, speed 12\n")
+  }
+
+  parse(text, range)
+}
+
 // Generated vessels lean toward the ends of their ranges, where many mistakes cancel out. This
 // scene has no symmetry, whatever the seed, and may be metres or hundreds of miles across.
 pub fn scattered(seed: u64) -> Sample {
