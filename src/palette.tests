@@ -145,6 +145,12 @@ test "each light, band and line has its own color, in the plots and in the key" 
   expect marks.all(mark => hue(mark) == wanted)
 }
 
+test "the sidelights have their own colors" {
+  shapes = samples.parse(samples.two_vessels).shapes()
+  expect only(shapes, "bow-up/own/green").tag.get("fill") == "#1fd17a"
+  expect only(shapes, "bow-up/own/red").tag.get("fill") == "#ff4545"
+}
+
 test "a light's rim has its color" {
   sheet = example()
   for index, shape in sheet {

@@ -3,11 +3,32 @@ import random
 import ./approach { Limits }
 import ./drawn { all, only }
 import ./encounter { Margins }
-import ./geometry
+import ./geometry { direction, same_angle }
 import ./panels
 import ./plot_checks { expect_true_plots, expect_true_vectors }
-import ./samples { Sample }
+import ./samples { Sample, two_vessels }
 import ./scale { Range }
+
+test "both plots match a scene that's worked out by hand" {
+  sample = samples.parse(two_vessels)
+  expect only(sample.shapes(), "scale").words
+    .starts_with("Range rings are 2 NM apart. Vectors show 12 minutes of motion")
+  for index, panel in panels.both(sample) {
+    up = [0.0, 90.0][index]
+    to_tern = only(panel.shapes, "target/hull").origin - only(panel.shapes, "own/hull").origin
+    expect same_angle(direction(to_tern), 36.87 - up)
+    expect (to_tern.length() / panel.pixels_per_mile - 5.0).abs() < 0.002
+
+    [own, tern] = all(panel.shapes, "track/arrowhead") else panic("there are two vectors")
+    for (head, course, miles) in [(own, 120.0, 2.4), (tern, 180.0, 1.2)] {
+      tip = head.points()[0]
+      expect same_angle(direction(tip), course - up)
+      expect (tip.length() / panel.pixels_per_mile - miles).abs() < 0.001
+    }
+  }
+
+  expect_true_plots(sample)
+}
 
 test "both plots are true to the example, and to awkward scenes" {
   expect_true_plots(samples.named(each(samples.Name.all)))
@@ -60,6 +81,38 @@ test "both plots are true to a target on any bearing, when a ring falls on the r
     """))
 }
 
+test "a plot that's fitted to reach 3 miles has rings a mile apart" {
+  sample = samples.parse("""
+    own Osprey: east 0, north 0, heading 000, course 000, speed 10
+    target Tern: bearing {each("000", "010")}, range 2.4, heading 000, course 000, speed 0
+    """)
+  expect only(sample.shapes(), "scale").words.starts_with("Range rings are 1 NM apart.")
+  for panel in panels.both(sample) {
+    expect all(panel.shapes, "ring").map(ring => ring.number("r")) == [100.0, 200.0]
+  }
+}
+
+test "a vessel that's stopped has no vector" {
+  for panel in panels.both(samples.parse(two_vessels.replace("speed 6", "speed 0"))) {
+    expect only(panel.shapes, "track/arrowhead").origin == panel.middle
+  }
+}
+
+test "a yacht that meets a fast ferry has a vector that can be seen" {
+  sample = samples.parse("""
+    own Yacht: east 0, north 0, heading 030, course 035, speed 3
+    target Ferry: bearing 100, range 4, heading 290, course 290, speed 28
+    """)
+  for panel in panels.both(sample) {
+    head = panel.shapes.find_where(shape => shape.path == "track/arrowhead")
+      else panic("she has a vector")
+
+    // It ends short of her bow, so it only shows if her hull isn't drawn over it.
+    expect panel.shapes[head].points()[0].length() < 14.0
+    expect all(panel.shapes[head..], "own/hull").is_empty()
+  }
+}
+
 test "a vector that runs far past the rim is drawn, whichever way it points" {
   own = Vessel { name: "A", east: 0.0, north: 0.0, heading: 450, course: 0, speed: 1000.0 }
   (east, north, course) =
@@ -80,7 +133,7 @@ test "a vessel that's running out over the rim doesn't look stopped" {
     [tern, gannet] = all(panel.shapes, "cut/hollow_head") else panic("two heads are hollow")
     for (head, course) in [(tern, 90.0), (gannet, 190.0)] {
       [tip, left, right] = head.corners() else panic("an arrowhead is a triangle")
-      expect (geometry.direction(tip - left.mix(right, 0.5)) - course).to_radians().cos() > 0.9999
+      expect (direction(tip - left.mix(right, 0.5)) - course).to_radians().cos() > 0.9999
     }
 
     expect only(panel.shapes, "track/arrowhead").origin == panel.middle

@@ -2,17 +2,20 @@
 // goes here, and a new scene to try it on goes in plot.tests. The tags have tag_checks.tests.
 import vectors { vec2 }
 import ./drawn { Shape, all, only }
-import ./geometry { are_apart }
+import ./geometry { are_apart, direction, same_angle }
 import ./model
 import ./panels { Panel, degrees, is_at, is_line }
 import ./samples { Sample }
+import ./scale
 import ./scene { Vessel }
 import ./tag_checks
 
 // These hold for any scene of a few vessels.
 pub fn expect_true_plots(sample: Sample) {
   shapes = sample.shapes()
-  for panel in panels.read_both(sample, shapes) {
+  both = panels.read_both(sample, shapes)
+  expect_same_distances(both[0], both[1])
+  for panel in both {
     panel.expect_rings()
     panel.expect_hulls()
     panel.expect_sectors()
@@ -40,7 +43,19 @@ pub fn expect_true_vectors(sample: Sample) {
   for panel in panels.both(sample) { panel.expect_vectors() }
 }
 
+// Turning the scene leaves every two hulls as far apart as they were.
+fn expect_same_distances(north_up: Panel, bow_up: Panel) {
+  (before, after) = (north_up.aboard("hull"), bow_up.aboard("hull"))
+  for i in 0..before.size {
+    for j in 0..i {
+      apart = (before[i].origin - before[j].origin).length()
+      expect ((after[i].origin - after[j].origin).length() - apart).abs() < 0.03
+    }
+  }
+}
+
 fn Panel.expect_rings(self) {
+  expect @radius == scale.plot_radius
   rings = all(@shapes, "ring")
   step = rings[0].number("r")
   expect rings.size <= 5 and F64(rings.size + 1) * step > @radius - 0.05
@@ -57,6 +72,7 @@ fn Panel.expect_hulls(self) {
   for index, vessel in @vessels() {
     at = @place_of(vessel)
     expect is_at(hulls[index].origin, at)
+    expect same_angle(hulls[index].turn, degrees(vessel.heading) - @up)
 
     // She comes to a point at the bow, and is square at the stern.
     ahead = @step(degrees(vessel.heading), 1.0)
@@ -117,6 +133,7 @@ fn Panel.expect_spokes(self, class: Str, angles: [F64]) {
     for nth, angle in angles {
       line = found[index * angles.size + nth]
       length = (line.corners()[1] - at).length()
+      expect same_angle(direction(line.points()[1]), degrees(vessel.heading) + angle - @up)
       expect length >= @least_reach(index)
       expect is_line(line, at, at + @step(degrees(vessel.heading) + angle, length))
     }
@@ -151,6 +168,8 @@ fn Panel.expect_vectors(self) {
     [tip, left, right] = head.corners() else panic("an arrowhead is a triangle")
     neck = (left + right) * 0.5
     expect is_at(tip, wanted_tip) and is_line(shaft, at, neck)
+    expect head.origin == @aboard("hull")[index].origin
+    if @sample.range is none { expect (tip - @middle).length() < @radius }
 
     // The head points along her course. It's large enough to see, but no longer than the vector.
     (length, head_length) = ((tip - at).length(), (tip - neck).length())
@@ -267,9 +286,9 @@ fn Panel.expect_compass(self) {
   ticks = all(@shapes, "tick")
   expect ticks.size == 72
   for index, tick in ticks {
-    (direction, reach) = (F64(index * 5), (tick.corners()[1] - @middle).length())
+    (bearing, reach) = (F64(index * 5), (tick.corners()[1] - @middle).length())
     expect reach > @radius + 2.0
-    expect is_line(tick, @middle + @step(direction, @radius), @middle + @step(direction, reach))
+    expect is_line(tick, @middle + @step(bearing, @radius), @middle + @step(bearing, reach))
   }
 
   figures = all(@shapes, "north") + all(@shapes, "degrees")
@@ -279,6 +298,6 @@ fn Panel.expect_compass(self) {
     // The middle of a figure is about a third of its size above its baseline.
     middle = figure.place() - vec2(0.0, 0.35 * figure.number("font-size"))
     expect figure.tag.get("text-anchor") == "middle"
-    expect (middle - @middle - @step(F64(index * 30), @radius + 24.0)).length() < 1.0
+    expect is_at(middle, @middle + @step(F64(index * 30), @radius + 24.0))
   }
 }

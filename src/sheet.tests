@@ -1,142 +1,18 @@
 import ./drawn { Shape, all, only }
 import ./encounter { usual_margins }
-import ./geometry { Rectangle, are_apart, direction, same_angle }
+import ./geometry { Rectangle, are_apart }
 import ./samples { Sample, running_out, scene_of, two_vessels, widest_limits }
 import ./scene { Vessel }
-import ./sectors
 
-// Each panel's class, and the true direction at its top in `two_vessels`.
-const panels: [(Str, F64); 2] = [("north-up", 0.0), ("bow-up", 90.0)]
-
-test "hulls point along their headings, and targets lie on their bearings" {
-  shapes = samples.parse(two_vessels).shapes()
-  for (panel, up) in panels {
-    (own, target) = (only(shapes, "{panel}/own/hull"), only(shapes, "{panel}/target/hull"))
-    expect same_angle(own.turn, 90.0 - up) and same_angle(target.turn, 200.0 - up)
-    expect same_angle(direction(target.origin - own.origin), 36.87 - up)
-
-    north = only(shapes, "{panel}/north")
-    expect same_angle(direction(vec2(north.number("x"), north.number("y") - 7.0)), -up)
-  }
-}
-
-test "the rings measure the range" {
-  shapes = samples.parse(two_vessels).shapes()
-  expect only(shapes, "scale").words.starts_with("Range rings are 2 NM apart.")
-  for (panel, _) in panels {
-    apart = only(shapes, "{panel}/target/hull").origin - only(shapes, "{panel}/own/hull").origin
-    expect (apart.length() / all(shapes, "{panel}/ring")[0].number("r") - 2.5).abs() < 0.001
-  }
-}
-
-test "a plot that's fitted to reach 3 miles has rings a mile apart" {
-  shapes = samples.parse("""
-    own Osprey: east 0, north 0, heading 000, course 000, speed 10
-    target Tern: bearing {each("000", "010")}, range 2.4, heading 000, course 000, speed 0
-    """)
-    .shapes()
-  expect only(shapes, "scale").words.starts_with("Range rings are 1 NM apart.")
-  for (panel, _) in panels {
-    expect all(shapes, "{panel}/ring").map(ring => ring.number("r")) == [100.0, 200.0]
-  }
-}
+const plots: [Str] = ["north-up", "bow-up"]
 
 fn hulls(shapes: [Shape], panel: Str) -> List<Shape> {
   all(shapes, "{panel}/own/hull") + all(shapes, "{panel}/target/hull")
 }
 
-test "vessels are inside both plots, and as far apart in each" (own: Vessel, a: Vessel, b: Vessel) {
-  situation = scene_of(own, [a, b])
-  shapes = Sample { situation }.shapes()
-  (left, right) = (hulls(shapes, "north-up"), hulls(shapes, "bow-up"))
-  expect left.size == situation.targets.size + 1 and right.size == left.size
-  for i in 0..left.size {
-    expect (left[i].origin - left[0].origin).length() < scale.plot_radius
-    for j in 0..i {
-      apart = (left[i].origin - left[j].origin).length()
-      expect ((right[i].origin - right[j].origin).length() - apart).abs() < 0.03
-    }
-  }
-}
-
-test "sectors and bands follow the heading" (own: Vessel, other: Vessel, band: sectors.Margin) {
-  target = Vessel { ..other, east: 1.0, north: 0.0 }
-  situation = scene_of(Vessel { ..own, east: 0.0, north: 0.0 }, [target])
-  shapes = Sample { situation, margins: Margins { ..usual_margins, band } }.shapes()
-  for (panel, up) in [("north-up", 0), ("bow-up", own.heading)] {
-    for (role, vessel) in [("own", own), ("target", target)] {
-      bow = F64(vessel.heading - up) / 10.0
-      expect same_angle(direction(only(shapes, "{panel}/{role}/heading").points()[1]), bow)
-      expect only(shapes, "{panel}/{role}/green").spans(bow, bow + 112.5)
-      expect only(shapes, "{panel}/{role}/stern").spans(bow + 112.5, bow + 247.5)
-      expect only(shapes, "{panel}/{role}/red").spans(bow - 112.5, bow)
-      mastheads = all(shapes, "{panel}/{role}/masthead")
-      expect mastheads.size == if vessel.kind == :sailing { 0 } else { 1 }
-      expect mastheads.all(arc => arc.spans(bow - 112.5, bow + 112.5))
-
-      [starboard, port] = all(shapes, "{panel}/{role}/band") else panic("there are two bands")
-      expect starboard.spans(bow + 112.5 - F64(band), bow + 112.5 + F64(band))
-      expect port.spans(bow + 247.5 - F64(band), bow + 247.5 + F64(band))
-    }
-  }
-}
-
-test "the sidelights have their own colors" {
-  shapes = samples.parse(two_vessels).shapes()
-  expect only(shapes, "bow-up/own/green").tag.get("fill") == "#1fd17a"
-  expect only(shapes, "bow-up/own/red").tag.get("fill") == "#ff4545"
-}
-
-test "vectors follow the course, and are as long as the run that the note gives" {
-  shapes = samples.parse(two_vessels).shapes()
-  expect only(shapes, "scale").words.contains("Vectors show 12 minutes of motion")
-  for (panel, up) in panels {
-    mile = all(shapes, "{panel}/ring")[0].number("r") / 2.0
-    [own, target] = all(shapes, "{panel}/track/arrowhead") else panic("there are two vectors")
-    expect own.origin == only(shapes, "{panel}/own/hull").origin
-    expect target.origin == only(shapes, "{panel}/target/hull").origin
-    for (arrow, course, miles) in [(own, 120.0, 2.4), (target, 180.0, 1.2)] {
-      tip = arrow.points()[0]
-      expect same_angle(direction(tip), course - up)
-      expect (tip.length() / mile - miles).abs() < 0.001
-    }
-  }
-}
-
-test "a vessel that's stopped has no vector" {
-  shapes = samples.parse(two_vessels.replace("speed 6", "speed 0")).shapes()
-  expect all(shapes, "north-up/track/arrowhead").size == 1
-}
-
-test "a yacht that meets a fast ferry has a vector that can be seen" {
-  shapes = samples.parse("""
-    own Yacht: east 0, north 0, heading 030, course 035, speed 3
-    target Ferry: bearing 100, range 4, heading 290, course 290, speed 28
-    """)
-    .shapes()
-  for (panel, _) in panels {
-    head = shapes.find_where(shape => shape.path == "{panel}/track/arrowhead")
-      else panic("she has a vector")
-
-    // It ends short of her bow, so it only shows if her hull isn't drawn over it.
-    expect shapes[head].points()[0].length() < 14.0
-    expect all(shapes[head..], "{panel}/own/hull").size == 0
-  }
-}
-
-test "vectors stay inside the plot" (own: Vessel, a: Vessel, b: Vessel) {
-  shapes = Sample { situation: scene_of(own, [a, b]) }.shapes()
-  for (panel, _) in panels {
-    middle = only(shapes, "{panel}/own/hull").origin
-    for arrow in all(shapes, "{panel}/track/arrowhead") {
-      expect (arrow.origin + arrow.points()[0] - middle).length() < scale.plot_radius
-    }
-  }
-}
-
 test "each target has one tag in each plot, and no tag hides another or a hull" {
   shapes = samples.named(:tideway).shapes()
-  for (panel, _) in panels {
+  for panel in plots {
     expect drawn.words(shapes, "{panel}/tag/name")
       == ["Osprey", "1. Tern", "2. Gannet", "3. Skua", "4. Petrel", "5. Puffin"]
     expect drawn.words(shapes, "{panel}/tag/label")
@@ -170,7 +46,7 @@ test "three of the largest tags find room, even if their vessels are bunched" {
 }
 
 fn expect_tags_apart(shapes: [Shape]) {
-  for (panel, _) in panels {
+  for panel in plots {
     cards = all(shapes, "{panel}/tag/card")
     outlines = hulls(shapes, panel).flat_map(hull => hull.corners())
     for index, card in cards {
@@ -182,7 +58,7 @@ fn expect_tags_apart(shapes: [Shape]) {
 
 test "tags keep off the vectors where there's room" {
   shapes = samples.named(:tideway).shapes()
-  for (panel, _) in panels {
+  for panel in plots {
     for arrow in all(shapes, "{panel}/track/arrowhead") {
       along = [0.25, 0.5, 0.75, 1.0].map(part => arrow.origin.mix(arrow.corners()[0], part))
       for card in all(shapes, "{panel}/tag/card") {
@@ -201,7 +77,7 @@ test "a crowded plot has every tag, and none is on top of a vessel" {
   }
 
   shapes = samples.parse(text).shapes()
-  for (panel, _) in panels {
+  for panel in plots {
     cards = all(shapes, "{panel}/tag/card")
     expect cards.size == 31
     for hull in hulls(shapes, panel) {
@@ -246,7 +122,7 @@ test "the labels match a model, all around the compass" (own: Vessel, headings: 
   )
   with_own_ship = [Text("own ship")] + expected
   expect drawn.words(shapes, "roster/row/label") == with_own_ship
-  for (panel, _) in panels {
+  for panel in plots {
     expect drawn.words(shapes, "{panel}/tag/label") == with_own_ship
   }
 }
@@ -392,7 +268,7 @@ test "a target beyond the range has no mark in either plot, and keeps her row an
     samples.parse(text, range: 3).shapes(),
     samples.parse(text.replace(ferry, ""), range: 3).shapes(),
   )
-  for (panel, _) in panels {
+  for panel in plots {
     expect drawn.words(shapes, "{panel}/tag/name") == ["Osprey", "2. Tern"]
     (found, wanted) = (drawn.inside(shapes, panel), drawn.inside(without_her, panel))
     expect found.map(shape => (shape.origin, shape.tag))
@@ -440,7 +316,7 @@ test "hulls and the largest tags are whole and on the page, even if the rim is c
 
   shapes = samples.parse(text, range: 1).shapes()
   (top, bottom) = (only(shapes, "scale").place().y, only(shapes, "key/card").place().y)
-  for (panel, _) in panels {
+  for panel in plots {
     (cards, outlines) = (all(shapes, "{panel}/tag/card"), hulls(shapes, panel))
     expect cards.size == 73 and outlines.size == 73
     expect (cards + outlines).all(shape => shape.clip is none)
