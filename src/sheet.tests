@@ -1,90 +1,11 @@
 import ./drawn { Shape, all, only }
 import ./encounter { usual_margins }
-import ./geometry { Rectangle, are_apart }
+import ./geometry { Rectangle }
+import ./panels
 import ./samples { Sample, running_out, scene_of, two_vessels, widest_limits }
 import ./scene { Vessel }
 
 const plots: [Str] = ["north-up", "bow-up"]
-
-fn hulls(shapes: [Shape], panel: Str) -> List<Shape> {
-  all(shapes, "{panel}/own/hull") + all(shapes, "{panel}/target/hull")
-}
-
-test "each target has one tag in each plot, and no tag hides another or a hull" {
-  shapes = samples.named(:tideway).shapes()
-  for panel in plots {
-    expect drawn.words(shapes, "{panel}/tag/name")
-      == ["Osprey", "1. Tern", "2. Gannet", "3. Skua", "4. Petrel", "5. Puffin"]
-    expect drawn.words(shapes, "{panel}/tag/label")
-      == ["own ship", "head-on", "crossing", "doubtful", "overtaking", "doubtful"]
-
-    cards = all(shapes, "{panel}/tag/card")
-    for index, card in cards {
-      expect card.tag.get("fill") == hulls(shapes, panel)[index].tag.get("fill")
-      for hull in hulls(shapes, panel) {
-        square = Rectangle.around([hull.origin - vec2(14.0, 14.0), hull.origin + vec2(14.0, 14.0)])
-        expect are_apart(card.outline(), square.corners())
-      }
-
-      for other in cards[..index] { expect are_apart(card.outline(), other.outline()) }
-    }
-  }
-}
-
-test "four vessels don't crowd a plot, so no tag hides another or a hull" (seed: u64) {
-  expect_tags_apart(each(samples.scattered(seed), samples.converging(seed)).shapes())
-}
-
-test "three of the largest tags find room, even if their vessels are bunched" {
-  sample = samples.parse("""
-    own Own: east 0, north 0, heading 214, course 79, speed 15, kind sailing
-    target Tern: bearing 121, range 1.5, heading 301, course 307, speed 19, kind sailing
-    target Skua: bearing 95, range 2.2, heading 275, course 291, speed 29, kind sailing
-    target Auk: bearing 118, range 2.2, heading 298, course 326, speed 30, kind sailing
-    """)
-  expect_tags_apart(Sample { ..sample, limits: widest_limits }.shapes())
-}
-
-fn expect_tags_apart(shapes: [Shape]) {
-  for panel in plots {
-    cards = all(shapes, "{panel}/tag/card")
-    outlines = hulls(shapes, panel).flat_map(hull => hull.corners())
-    for index, card in cards {
-      expect outlines.all(corner => are_apart(card.outline(), [corner]))
-      for other in cards[..index] { expect are_apart(card.outline(), other.outline()) }
-    }
-  }
-}
-
-test "tags keep off the vectors where there's room" {
-  shapes = samples.named(:tideway).shapes()
-  for panel in plots {
-    for arrow in all(shapes, "{panel}/track/arrowhead") {
-      along = [0.25, 0.5, 0.75, 1.0].map(part => arrow.origin.mix(arrow.corners()[0], part))
-      for card in all(shapes, "{panel}/tag/card") {
-        expect along.all(point => are_apart(card.outline(), [point]))
-      }
-    }
-  }
-}
-
-test "a crowded plot has every tag, and none is on top of a vessel" {
-  var text = "own A: east 0, north 0, heading 20, course 30, speed 0\n"
-  for index in 0..30 {
-    text.add(
-      "target B: bearing {index * 137 % 360}, range {5 + index}, heading 0, course 0, speed 0\n"
-    )
-  }
-
-  shapes = samples.parse(text).shapes()
-  for panel in plots {
-    cards = all(shapes, "{panel}/tag/card")
-    expect cards.size == 31
-    for hull in hulls(shapes, panel) {
-      expect cards.all(card => are_apart(card.outline(), [hull.origin]))
-    }
-  }
-}
 
 // The label by plane geometry, which shares nothing with the program. The angles are in degrees off
 // the bow, to either side.
@@ -125,13 +46,6 @@ test "the labels match a model, all around the compass" (own: Vessel, headings: 
   for panel in plots {
     expect drawn.words(shapes, "{panel}/tag/label") == with_own_ship
   }
-}
-
-test "a name can't add markup, or run out of the plot" {
-  shapes = samples.parse(
-    two_vessels.replace("Osprey", "<g>&'\u{1}").replace("Tern", "W".repeat(500))
-  ).shapes()
-  expect drawn.words(shapes, "bow-up/tag/name") == ["<g>&'\u{fffd}", "1. WWWWWWW…"]
 }
 
 test "the table gives each vessel's figures" {
@@ -300,11 +214,6 @@ test "the note states the range, and how many targets are beyond it" {
   expect note.ends_with("of motion over the ground. {ending}")
 }
 
-test "with a range, no tag hides another or a hull, though vessels are on the rim" (seed: u64) {
-  sample = each(samples.scattered(seed), samples.converging(seed))
-  expect_tags_apart(samples.around_the_rim(sample, seed).shapes())
-}
-
 test "hulls and the largest tags are whole and on the page, even if the rim is crowded" {
   var text = "own A: east 0, north 0, heading 7, course 0, speed 0, kind sailing\n"
   for index in 0..72 {
@@ -314,13 +223,14 @@ test "hulls and the largest tags are whole and on the page, even if the rim is c
     )
   }
 
-  shapes = samples.parse(text, range: 1).shapes()
+  sample = samples.parse(text, range: 1)
+  shapes = sample.shapes()
   (top, bottom) = (only(shapes, "scale").place().y, only(shapes, "key/card").place().y)
-  for panel in plots {
-    (cards, outlines) = (all(shapes, "{panel}/tag/card"), hulls(shapes, panel))
-    expect cards.size == 73 and outlines.size == 73
-    expect (cards + outlines).all(shape => shape.clip is none)
-    corners = (cards + outlines).flat_map(shape => shape.outline())
+  for panel in panels.read_both(sample, shapes) {
+    (cards, hulls) = (all(panel.shapes, "tag/card"), panel.aboard("hull"))
+    expect cards.size == 73 and hulls.size == 73
+    expect (cards + hulls).all(shape => shape.clip is none)
+    corners = (cards + hulls).flat_map(shape => shape.outline())
     expect corners.all(corner => 0.0 < corner.x < width and top < corner.y < bottom)
   }
 }

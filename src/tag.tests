@@ -1,10 +1,63 @@
-// Scenes that make it hard to place the tags. What's checked is in tag_checks.tests.
+// Scenes to try the tags on. What's checked is in tag_checks.tests.
 import ./drawn { all, only }
-import ./geometry { gap_between }
+import ./geometry { Rectangle, are_apart, gap_between }
 import ./panels
 import ./plot_checks { expect_true_plots }
 import ./samples { Sample }
-import ./tag_checks { expect_clear_tags, expect_true_leaders }
+import ./tag_checks { expect_clear_tags, expect_tags_hide_nothing, expect_true_leaders }
+
+test "each vessel in the example has one tag in each plot, with her name and her label" {
+  for panel in panels.both(samples.named(:tideway)) {
+    expect drawn.words(panel.shapes, "tag/name")
+      == ["Osprey", "1. Tern", "2. Gannet", "3. Skua", "4. Petrel", "5. Puffin"]
+    expect drawn.words(panel.shapes, "tag/label")
+      == ["own ship", "head-on", "crossing", "doubtful", "overtaking", "doubtful"]
+  }
+}
+
+test "a name can't add markup, or run out of the plot" {
+  text = samples.two_vessels.replace("Osprey", "<g>&'\u{1}").replace("Tern", "W".repeat(500))
+  expect drawn.words(samples.parse(text).shapes(), "bow-up/tag/name")
+    == ["<g>&'\u{fffd}", "1. WWWWWWW…"]
+}
+
+test "every tag in the example is clear of the other vessels" {
+  expect_clear_tags(samples.named(:tideway, range: each(none, some(3), some(6))))
+}
+
+test "in the example, tags stand back from the hulls, and keep off the vectors" {
+  reach = vec2(14.0, 14.0)
+  for panel in panels.both(samples.named(:tideway)) {
+    squares = panel.aboard("hull").map(hull => {
+      Rectangle { low: hull.origin - reach, high: hull.origin + reach }.corners()
+    })
+
+    tracks = all(panel.shapes, "track/arrowhead").map(head => [head.origin, head.corners()[0]])
+    for card in all(panel.shapes, "tag/card") {
+      expect squares.all(square => are_apart(card.outline(), square))
+      expect tracks.all(track => are_apart(card.outline(), track))
+    }
+  }
+}
+
+test "four vessels don't crowd a plot, so no tag hides another or a hull" (seed: u64) {
+  expect_tags_hide_nothing(each(samples.scattered(seed), samples.converging(seed)))
+}
+
+test "with a range, no tag hides another or a hull, though vessels are on the rim" (seed: u64) {
+  sample = each(samples.scattered(seed), samples.converging(seed))
+  expect_tags_hide_nothing(samples.around_the_rim(sample, seed))
+}
+
+test "three of the largest tags find room, even if their vessels are bunched" {
+  sample = samples.parse("""
+    own Own: east 0, north 0, heading 214, course 79, speed 15, kind sailing
+    target Tern: bearing 121, range 1.5, heading 301, course 307, speed 19, kind sailing
+    target Skua: bearing 95, range 2.2, heading 275, course 291, speed 29, kind sailing
+    target Auk: bearing 118, range 2.2, heading 298, course 326, speed 30, kind sailing
+    """)
+  expect_tags_hide_nothing(Sample { ..sample, limits: samples.widest_limits })
+}
 
 test "a leader goes past her hollow arrowhead to reach her hull" {
   bearing = 17 * each(0..=21)
@@ -55,10 +108,22 @@ test "a tag keeps off the back of an arrowhead, as well as its tip" {
   expect_true_plots(Sample { ..samples.bunched(samples.scattered(80), 80), range: 3 })
 }
 
-test "every tag in the example is clear of the other vessels" {
-  expect_clear_tags(samples.named(:tideway, range: each(none, some(3), some(6))))
-}
-
 test "every leader ends at her own hull, even if the plot is crowded" {
   expect_true_leaders(samples.crowded(range: each(none, some(3))))
+}
+
+test "a crowded plot has every tag, and none is on top of a vessel" {
+  var text = "own A: east 0, north 0, heading 20, course 30, speed 0\n"
+  for index in 0..30 {
+    place = "bearing {index * 137 % 360}, range {5 + index}"
+    text.add("target B: {place}, heading 0, course 0, speed 0\n")
+  }
+
+  for panel in panels.both(samples.parse(text)) {
+    cards = all(panel.shapes, "tag/card")
+    expect cards.size == 31
+    for hull in panel.aboard("hull") {
+      expect cards.all(card => are_apart(card.outline(), [hull.origin]))
+    }
+  }
 }

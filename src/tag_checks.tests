@@ -18,6 +18,11 @@ pub fn expect_true_leaders(sample: Sample) {
   for panel in panels.both(sample) { panel.expect_leaders_end_at_hulls() }
 }
 
+// This holds for a few vessels, even if their hulls touch.
+pub fn expect_tags_hide_nothing(sample: Sample) {
+  for panel in panels.both(sample) { panel.expect_cards_apart() }
+}
+
 // These hold for a scene that leaves the tags room.
 pub fn expect_clear_tags(sample: Sample) {
   for panel in panels.both(sample) {
@@ -84,9 +89,20 @@ fn Panel.has_room(self) -> Bool {
   places.size <= 4 and places.all(a => places.count(b => (a - b).length() < 36.0) == 1)
 }
 
-// No tag or leader touches another vessel's hull or tag, and no tag lies on another target's
-// sectors or bands.
+// No tag touches another, or any hull.
+fn Panel.expect_cards_apart(self) {
+  cards = all(@shapes, "tag/card")
+  for index, card in cards {
+    for other in @aboard("hull") + cards[..index] {
+      expect are_apart(card.outline(), other.outline())
+    }
+  }
+}
+
+// As well as that, no leader touches another vessel's hull or tag, and no tag lies on another
+// target's sectors or bands.
 fn Panel.expect_tags_clear(self) {
+  @expect_cards_apart()
   (hulls, leaders) = (@aboard("hull"), all(@shapes, "leader"))
   cards = all(@shapes, "tag/card")
   for index, card in cards {
@@ -95,8 +111,6 @@ fn Panel.expect_tags_clear(self) {
       if other == index { continue }
       expect gap_between(leader, hull.outline()) > 1.0
       expect gap_between(leader, cards[other].outline()) > 1.0
-      expect are_apart(card.outline(), hull.outline())
-      expect are_apart(card.outline(), cards[other].outline())
       if other == 0 { continue }
       expect card.rectangle().distance_to(hull.origin) > all(@shapes, "target/band")[0].arc_radius()
     }
