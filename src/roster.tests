@@ -6,6 +6,20 @@ import ./geometry { Rectangle, are_apart }
 import ./model
 import ./samples { Sample }
 
+test "the table gives each vessel's figures" {
+  shapes = samples.parse(samples.two_vessels).shapes()
+  expect drawn.words(shapes, "roster/row/vessel") == ["Osprey", "1. Tern"]
+  expect drawn.words(shapes, "roster/row/heading") == ["090.0°", "200.0°"]
+  expect drawn.words(shapes, "roster/row/course") == ["120.0°", "180.0°"]
+  expect drawn.words(shapes, "roster/row/speed") == ["12.0 kn", "6.0 kn"]
+  expect only(shapes, "roster/row/range").words == "5.00 NM"
+  expect only(shapes, "roster/row/trend").words == "closing"
+  expect only(shapes, "roster/row/relative").words == "306.9°"
+  expect only(shapes, "roster/row/aspect").words == "016.9°"
+  expect drawn.words(shapes, "roster/row/label") == ["own ship", "crossing"]
+  expect only(shapes, "roster/row/why").words == "She's on own ship's port side, and shows green."
+}
+
 test "the table is true to the example, and to awkward scenes" {
   expect_true_table(samples.named(each(samples.Name.all)))
 }

@@ -1,88 +1,27 @@
+// The sheet as a whole: its title, its note, its layout, and what its parts have to agree on. Each
+// part has its own tests, in plot.tests, tag.tests, key.tests and roster.tests.
 import ./drawn { Shape, all, only }
-import ./encounter { usual_margins }
 import ./geometry { Rectangle }
 import ./panels
-import ./samples { Sample, running_out, scene_of, two_vessels, widest_limits }
+import ./samples { Sample, running_out, scene_of, two_vessels }
 import ./scene { Vessel }
 
 const plots: [Str] = ["north-up", "bow-up"]
 
-// The label by plane geometry, which shares nothing with the program. The angles are in degrees off
-// the bow, to either side.
-fn model_label(off_own_bow: F64, off_her_bow: F64) -> Str {
-  angles = [off_own_bow, off_her_bow]
-  if angles.any(angle => 107.45 < angle < 117.55) { return "doubtful" }
-  if angles.any(angle => angle > 112.5) { return "overtaking" }
-  if angles.all(angle => angle < 6.05) { "head-on" } else { "crossing" }
+test "the title is shown, and is cut short if it doesn't fit" {
+  titled = samples.parse("title A & B\n{two_vessels}").shapes()
+  expect drawn.words(titled, "title") == ["A & B", "A & B"]  // the file's, and the one that's drawn
+
+  long =
+    samples.parse("title {"W".repeat(99)}\n{two_vessels.replace("Tern", "W".repeat(99))}").shapes()
+  expect drawn.words(long, "title")[1] == "{"W".repeat(47)}…"
+  expect drawn.words(long, "roster/row/vessel")[1] == "1. {"W".repeat(13)}…"
 }
 
-fn off_the_bow(heading: Int, east: F64, north: F64) -> F64 {
-  bow = (F64(heading) / 10.0).to_radians()
-  (east * bow.cos() - north * bow.sin()).atan2(east * bow.sin() + north * bow.cos())
-    .abs()
-    .to_degrees()
-}
-
-test "the labels match a model, all around the compass" (own: Vessel, headings: (u16, u16)) {
-  var targets = List<Vessel>()
-  for (east, north) in [(3.0, 4.0), (2.0, -1.0), (0.0, -2.0), (-1.5, -0.1), (-0.2, 7.0)] {
-    for heading in [Int(headings.0) % 3600, (own.heading + 1750 + headings.1 % 100) % 3600] {
-      targets.push(Vessel { ..own, east, north, heading })
-    }
-  }
-
-  situation = scene_of(Vessel { ..own, east: 0.0, north: 0.0 }, targets)
-  shapes = Sample { situation }.shapes()
-  expected = targets.map(
-    target => Text(
-      model_label(
-        off_the_bow(own.heading, target.east, target.north),
-        off_the_bow(target.heading, -target.east, -target.north),
-      )
-    )
-  )
-  with_own_ship = [Text("own ship")] + expected
-  expect drawn.words(shapes, "roster/row/label") == with_own_ship
-  for panel in plots {
-    expect drawn.words(shapes, "{panel}/tag/label") == with_own_ship
-  }
-}
-
-test "the table gives each vessel's figures" {
-  shapes = samples.parse(two_vessels).shapes()
-  expect drawn.words(shapes, "roster/row/vessel") == ["Osprey", "1. Tern"]
-  expect drawn.words(shapes, "roster/row/heading") == ["090.0°", "200.0°"]
-  expect drawn.words(shapes, "roster/row/course") == ["120.0°", "180.0°"]
-  expect drawn.words(shapes, "roster/row/speed") == ["12.0 kn", "6.0 kn"]
-  expect only(shapes, "roster/row/range").words == "5.00 NM"
-  expect only(shapes, "roster/row/trend").words == "closing"
-  expect only(shapes, "roster/row/relative").words == "306.9°"
-  expect only(shapes, "roster/row/aspect").words == "016.9°"
-  expect drawn.words(shapes, "roster/row/label") == ["own ship", "crossing"]
-  expect only(shapes, "roster/row/why").words == "She's on own ship's port side, and shows green."
-}
-
-test "the key gives the margins that were used" {
-  margins = Margins { band: 2.5, head_on: 3 }
-  shapes = Sample { ..samples.parse(two_vessels), margins }.shapes()
-  details = drawn.words(shapes, "key/entry/detail")
-  expect details[0] == "placed by heading" and details[4] == "course and speed over ground"
-  expect details.has("22.5° ± 2.5° abaft the beam") and details.has("head-on: both within 3.0°")
-}
-
-test "no entry in the key runs into another, or off its card" {
-  margins = Margins { band: 22.5, head_on: 22.5 }
-  (text, range, count): (Str, Range?, Int) = each((two_vessels, none, 8), (running_out, some(3), 9))
-  shapes = Sample { ..samples.parse(text, range), margins, limits: widest_limits }.shapes()
-  (card, entries) = (only(shapes, "key/card"), all(shapes, "key/entry"))
-  expect entries.size == count
-  for words in all(shapes, "key/entry/name") + all(shapes, "key/entry/detail") {
-    expect card.holds(words)
-    for entry in entries.filter(entry => entry.origin != words.origin) {
-      step = entry.origin - words.origin
-      expect step.y.abs() >= 40.0 or step.x < 0.0 or words.letters().high.x < entry.origin.x - 20.0
-    }
-  }
+test "a title in wide letters is cut short before the edge of the page" {
+  // In bold Arial, Щ is 1.019 times as wide as the font's size.
+  title = drawn.all(samples.parse("title {"Щ".repeat(60)}\n{two_vessels}").shapes(), "title")[1]
+  expect title.place().x + 1.019 * title.number("font-size") * F64(title.words.char_count()) < width
 }
 
 test "the note gives a short time in seconds" {
@@ -90,6 +29,17 @@ test "the note gives a short time in seconds" {
   shapes =
     samples.parse(two_vessels.replace("east 4, north 5", "bearing 0, range {range}")).shapes()
   expect only(shapes, "scale").words.contains("Vectors show {time} of motion")
+}
+
+test "the note states the range, and how many targets are beyond it" {
+  (range, ending): (Range, Str) = each(
+    (10, "The range is 10 NM."),
+    (3, "The range is 3 NM."),
+    (2.8, "The range is 2.8 NM, and 1 target is beyond it."),
+    (0.25, "The range is 0.25 NM, and 5 targets are beyond it."),
+  )
+  note = only(samples.named(:tideway, range).shapes(), "scale").words
+  expect note.ends_with("of motion over the ground. {ending}")
 }
 
 test "everything is on the page, and the plots, the key and the table are apart" {
@@ -131,47 +81,25 @@ fn extent(shapes: [Shape], group: Str) -> Rectangle {
   Rectangle.around(points)
 }
 
-test "the title is shown, and is cut short if it doesn't fit" {
-  titled = samples.parse("title A & B\n{two_vessels}").shapes()
-  expect drawn.words(titled, "title") == ["A & B", "A & B"]  // the file's, and the one that's drawn
-
-  long =
-    samples.parse("title {"W".repeat(99)}\n{two_vessels.replace("Tern", "W".repeat(99))}").shapes()
-  expect drawn.words(long, "title")[1] == "{"W".repeat(47)}…"
-  expect drawn.words(long, "roster/row/vessel")[1] == "1. {"W".repeat(13)}…"
-}
-
-test "a title in wide letters is cut short before the edge of the page" {
-  // In bold Arial, Щ is 1.019 times as wide as the font's size.
-  title = drawn.all(samples.parse("title {"Щ".repeat(60)}\n{two_vessels}").shapes(), "title")[1]
-  expect title.place().x + 1.019 * title.number("font-size") * F64(title.words.char_count()) < width
-}
-
-test "each sample in the key is beside its own name, and the band is as wide as was asked" {
-  margins = Margins { band: 20, head_on: 3 }
-  shapes = Sample { ..samples.parse(two_vessels), margins, limits: widest_limits }.shapes()
-  entries = drawn.groups(shapes, "key/entry")
-  for (name, class) in [
-    ("Light sectors", "green"),
-    ("Masthead light", "masthead"),
-    ("Doubtful band", "band"),
-    ("Heading", "heading"),
-    ("Ground track", "track/shaft"),
-    ("Line of sight", "sight"),
-    ("Risk of collision", "risk"),
-    ("Line to closest approach", "approach"),
-    ("Line to closest approach", "closest"),
-  ] {
-    entry = entries.first_where(parts => only(parts, "name").words == name)
-      else panic("an entry is missing")
-    (sample, real) =
-      (all(entry, class)[0], shapes.first_where(shape => shape.path.ends_with(class)))
-    for attribute in ["fill", "stroke", "stroke-dasharray"] {
-      expect sample.tag.get(attribute) == real?.tag.get(attribute)
-    }
+test "hulls and the largest tags are whole and on the page, even if the rim is crowded" {
+  var text = "own A: east 0, north 0, heading 7, course 0, speed 0, kind sailing\n"
+  for index in 0..72 {
+    (direction, back) = (index * 5, (index * 5 + 180) % 360)
+    text.add(
+      "target {"W".repeat(40)}: bearing {direction}, range 1, heading {back}, course {back}, speed 9, kind sailing\n"
+    )
   }
 
-  expect all(shapes, "key/entry/band")[0].spans(92.5, 132.5)
+  sample = samples.parse(text, range: 1)
+  shapes = sample.shapes()
+  (top, bottom) = (only(shapes, "scale").place().y, only(shapes, "key/card").place().y)
+  for panel in panels.read_both(sample, shapes) {
+    (cards, hulls) = (all(panel.shapes, "tag/card"), panel.aboard("hull"))
+    expect cards.size == 73 and hulls.size == 73
+    expect (cards + hulls).all(shape => shape.clip is none)
+    corners = (cards + hulls).flat_map(shape => shape.outline())
+    expect corners.all(corner => 0.0 < corner.x < width and top < corner.y < bottom)
+  }
 }
 
 test "a target beyond the range has no mark in either plot, and keeps her row and her number" {
@@ -194,43 +122,43 @@ test "a target beyond the range has no mark in either plot, and keeps her row an
   expect drawn.inside(shapes, "roster") == drawn.inside(samples.parse(text).shapes(), "roster")
 }
 
-test "the key shows a hollow arrowhead as the plots do, beside its name" {
-  shapes = samples.parse(running_out, range: 3).shapes()
-  entry = drawn.groups(shapes, "key/entry")[8]
-  expect only(entry, "name").words == "Hollow arrowhead"
-  for head in [only(entry, "track/hollow_head"), only(shapes, "bow-up/cut/hollow_head")] {
-    expect head.tag.get("fill") == "none" and head.tag.get("stroke") == palette.track
+// The label by plane geometry, which shares nothing with the program. The angles are in degrees off
+// the bow, to either side.
+fn model_label(off_own_bow: F64, off_her_bow: F64) -> Str {
+  angles = [off_own_bow, off_her_bow]
+  if angles.any(angle => 107.45 < angle < 117.55) { return "doubtful" }
+  if angles.any(angle => angle > 112.5) { return "overtaking" }
+  if angles.all(angle => angle < 6.05) { "head-on" } else { "crossing" }
+}
+
+fn off_the_bow(heading: Int, east: F64, north: F64) -> F64 {
+  bow = (F64(heading) / 10.0).to_radians()
+  (east * bow.cos() - north * bow.sin()).atan2(east * bow.sin() + north * bow.cos())
+    .abs()
+    .to_degrees()
+}
+
+test "the labels match a model, all around the compass" (own: Vessel, headings: (u16, u16)) {
+  var targets = List<Vessel>()
+  for (east, north) in [(3.0, 4.0), (2.0, -1.0), (0.0, -2.0), (-1.5, -0.1), (-0.2, 7.0)] {
+    for heading in [Int(headings.0) % 3600, (own.heading + 1750 + headings.1 % 100) % 3600] {
+      targets.push(Vessel { ..own, east, north, heading })
+    }
   }
-}
 
-test "the note states the range, and how many targets are beyond it" {
-  (range, ending): (Range, Str) = each(
-    (10, "The range is 10 NM."),
-    (3, "The range is 3 NM."),
-    (2.8, "The range is 2.8 NM, and 1 target is beyond it."),
-    (0.25, "The range is 0.25 NM, and 5 targets are beyond it."),
-  )
-  note = only(samples.named(:tideway, range).shapes(), "scale").words
-  expect note.ends_with("of motion over the ground. {ending}")
-}
-
-test "hulls and the largest tags are whole and on the page, even if the rim is crowded" {
-  var text = "own A: east 0, north 0, heading 7, course 0, speed 0, kind sailing\n"
-  for index in 0..72 {
-    (direction, back) = (index * 5, (index * 5 + 180) % 360)
-    text.add(
-      "target {"W".repeat(40)}: bearing {direction}, range 1, heading {back}, course {back}, speed 9, kind sailing\n"
+  situation = scene_of(Vessel { ..own, east: 0.0, north: 0.0 }, targets)
+  shapes = Sample { situation }.shapes()
+  expected = targets.map(
+    target => Text(
+      model_label(
+        off_the_bow(own.heading, target.east, target.north),
+        off_the_bow(target.heading, -target.east, -target.north),
+      )
     )
-  }
-
-  sample = samples.parse(text, range: 1)
-  shapes = sample.shapes()
-  (top, bottom) = (only(shapes, "scale").place().y, only(shapes, "key/card").place().y)
-  for panel in panels.read_both(sample, shapes) {
-    (cards, hulls) = (all(panel.shapes, "tag/card"), panel.aboard("hull"))
-    expect cards.size == 73 and hulls.size == 73
-    expect (cards + hulls).all(shape => shape.clip is none)
-    corners = (cards + hulls).flat_map(shape => shape.outline())
-    expect corners.all(corner => 0.0 < corner.x < width and top < corner.y < bottom)
+  )
+  with_own_ship = [Text("own ship")] + expected
+  expect drawn.words(shapes, "roster/row/label") == with_own_ship
+  for panel in plots {
+    expect drawn.words(shapes, "{panel}/tag/label") == with_own_ship
   }
 }
