@@ -5,6 +5,8 @@ import ./panels
 import ./plot_checks { expect_true_plots }
 import ./samples { Sample }
 import ./tag_checks { expect_clear_tags, expect_tags_hide_nothing, expect_true_leaders }
+import ./encounter
+import ./approach
 
 test "each vessel in the example has one tag in each plot, with her name and her label" {
   for panel in panels.both(samples.named(:tideway)) {
@@ -105,7 +107,17 @@ test "every tag is clear of the other vessels, even if the targets are bunched" 
 }
 
 test "a tag keeps off the back of an arrowhead, as well as its tip" {
-  expect_true_plots(Sample { ..samples.bunched(samples.scattered(80), 80), range: 3 })
+  text = """
+    own Own: east 0, north 0, heading 127.7, course 170.1, speed 22.86, kind sailing
+    target Pride of Canterbury: east 0.723, north -2.572, heading 20.7, course 313.2, speed 9.29, kind fishing
+    target Pride of Canterbury: east 0.826, north -1.763, heading 215.8, course 240.5, speed 25.99
+    target Pride of Canterbury: east -0.187, north -2.787, heading 129.9, course 319.7, speed 18.88, kind restricted
+    """
+  expect_true_plots(Sample {
+    ..samples.parse(text, range: 3),
+    margins: encounter.Margins { band: 4.1, head_on: 11 },
+    limits: approach.Limits { cpa: 11.12, tcpa: 66 },
+  })
 }
 
 test "every leader ends at her own hull, even if the plot is crowded" {
