@@ -27,12 +27,23 @@ pub table Ink | cost: Int | leader_cost: Int {
   off_plot    | 1000      | 0
 }
 
-// What can make a tag mislead a reader. Each weight is one bit, so it's worse than all those above.
-table Fault         | weight: Int {
-  on_others_sectors | 1
-  leader_meets_tag  | 2
-  leader_meets_hull | 4
-  hides_something   | 8
+// What can make a tag mislead a reader.
+data Faults {
+  is_on_others_sectors: Bool = false,
+  leader_meets_tag: Bool = false,  // her leader meets another tag, or her tag another leader
+  leader_meets_hull: Bool = false,
+  hides_something: Bool = false,
+}
+
+// Each fault is worse than all those above it together. A tag that hides something is as bad as it
+// can be, whatever else is wrong with it.
+fn Faults.severity(self) -> Int {
+  if @hides_something { return 8 }
+  var severity = 0
+  if @is_on_others_sectors { severity += 1 }
+  if @leader_meets_tag { severity += 2 }
+  if @leader_meets_hull { severity += 4 }
+  severity
 }
 
 // How far a tag may be from her vessel, in pixels. Each pixel costs as much as `cost_per_pixel`.
@@ -113,7 +124,8 @@ pub fn Clutter.add_sectors(edit self, vessel: Int, middle: Point, radius: F64) {
 // A tag of this size, with a leader to `anchor`.
 pub data Wanted { anchor: Point, size: Point }
 
-data Placed { middle: Point, faults: Int }
+// `severity` is that of the tag's faults, so it's 0 if she has none.
+data Placed { middle: Point, severity: Int }
 
 // Returns the middle of each tag. They choose in turn, and one can take the only room that another
 // has. So if any has a fault, they try again in other orders, and the best try is kept. The seed is
@@ -122,9 +134,9 @@ pub fn Clutter.arrange(self, wanted: [Wanted]) -> List<Point> {
   var order = List.filled_by(wanted.size, vessel => vessel), rng = random.new(0)
   var best = place_all(self, wanted, order, usual_turn)
   for _ in 0..spare_placements / wanted.size {
-    if total_faults(best) == 0 { break }
+    if total_severity(best) == 0 { break }
     rng.shuffle(edit order)
-    order.sort_by(vessel => best[vessel].faults == 0)  // Those with a fault go first.
+    order.sort_by(vessel => best[vessel].severity == 0)  // Those with a fault go first.
 
     // Two tags can each block the other's leader, whichever goes first. So some leaders' paths are
     // made dear from the start.
@@ -134,23 +146,25 @@ pub fn Clutter.arrange(self, wanted: [Wanted]) -> List<Point> {
     }
 
     attempt = place_all(room, wanted, order, fine_turn)
-    if total_faults(attempt) < total_faults(best) { best = attempt }
+    if total_severity(attempt) < total_severity(best) { best = attempt }
   }
 
   best.map(placed => placed.middle)
 }
 
-fn total_faults(tags: [Placed]) -> Int { tags.sum(placed => placed.faults) }
+fn total_severity(tags: [Placed]) -> Int { tags.sum(placed => placed.severity) }
 
 fn place_all(take room: Clutter, wanted: [Wanted], order: [Int], turn: Int) -> List<Placed> {
-  var placed = List.filled(wanted.size, Placed { middle: svg.origin, faults: 0 })
+  var placed = List.filled(wanted.size, Placed { middle: svg.origin, severity: 0 })
   for vessel in order { placed[vessel] = room.place(vessel, wanted[vessel], turn) }
   placed
 }
 
-// The weight of a spot's faults, whether its leader is unusually long, and its cost. Less is
-// better.
-type Drawbacks = (Int, Bool, Int)
+// What's wrong with a spot for a tag. Less is better, and each field only settles a tie in those
+// before it.
+data Drawbacks { severity: Int, has_long_leader: Bool, cost: Int }
+
+Drawbacks is Ordered
 
 // Finds the best spot for a tag, and marks it as taken. If the plot is full, the tag goes where it
 // hides the least.
@@ -172,23 +186,26 @@ fn Clutter.place(edit self, vessel: Int, wanted: Wanted, turn: Int) -> Placed {
     }
   }
 
-  (spot, (faults, _, _)) = best else panic("there's a spot toward the middle")
+  (spot, drawbacks) = best else panic("there's a spot toward the middle")
   each_cell(spot, (index, _) => @mark(index, :tag))
   border = vec2(clearance, clearance) * 2.0
   each_cell(Rectangle { ..spot, size: size + border }, (index, _) => { @tags[index] = true })
   @add_line(anchor, spot.middle, :leader, reach: clearance + cell_size)
-  Placed { middle: spot.middle, faults }
+  Placed { middle: spot.middle, severity: drawbacks.severity }
 }
 
 fn Clutter.drawbacks(self, spot: Rectangle, leader: Leader) -> Drawbacks {
   (total, worst) = @cost_under(spot)
-  (_, is_long, cost) = leader.drawbacks()
-  if worst >= Ink.tag.cost { return (Fault.hides_something.weight, is_long, cost + total) }
-
   var faults = leader.faults
-  if worst >= Ink.leader.cost { faults |= Fault.leader_meets_tag.weight }
-  if @is_on_others_sectors(spot, leader.vessel) { faults |= Fault.on_others_sectors.weight }
-  (faults, is_long, cost + total)
+  if worst >= Ink.tag.cost {
+    faults.hides_something = true
+  } else {
+    if worst >= Ink.leader.cost { faults.leader_meets_tag = true }
+    faults.is_on_others_sectors = @is_on_others_sectors(spot, leader.vessel)
+  }
+
+  so_far = leader.drawbacks()
+  Drawbacks { ..so_far, severity: faults.severity(), cost: so_far.cost + total }
 }
 
 // A leader that's being tried, and what it has passed over so far.
@@ -198,7 +215,7 @@ data Leader {
   outward: Point,
   length: Int = 5,  // This much is under her hull, whichever way it goes.
   cost: Int = 0,
-  faults: Int = 0,
+  faults: Faults = Faults {},
 }
 
 fn Leader.extend(edit self, room: Clutter, length: Int) {
@@ -207,16 +224,20 @@ fn Leader.extend(edit self, room: Clutter, length: Int) {
     at = @anchor + @outward * F64(@length)
     index = cell_of(at.y) * cells_across + cell_of(at.x)
     @cost += room.leader_costs[index]
-    if room.tags[index] { @faults |= Fault.leader_meets_tag.weight }
+    if room.tags[index] { @faults.leader_meets_tag = true }
     if room.hulls[index].is_other_than(@vessel) {
-      @faults |= Fault.leader_meets_hull.weight
+      @faults.leader_meets_hull = true
       @cost += Ink.hull.cost
     }
   }
 }
 
 fn Leader.drawbacks(self) -> Drawbacks {
-  (@faults, @length > longest_usual_gap, @cost + @length * cost_per_pixel)
+  Drawbacks {
+    severity: @faults.severity(),
+    has_long_leader: @length > longest_usual_gap,
+    cost: @cost + @length * cost_per_pixel,
+  }
 }
 
 fn Clutter.is_on_others_sectors(self, spot: Rectangle, vessel: Int) -> Bool {
