@@ -10,22 +10,42 @@ const cells_across = 240  // This reaches well past the plot, so no tag can be o
 // No point is farther than this from the middle of its cell.
 const cell_reach = 3.6
 
-// What it costs for a tag to cover one cell of something, and for a leader to take one step over
-// it. A guide is a thin line or a target's sectors, and the fringe is around those, where her bands
-// stand out. A spoke is a line through them. A tip is around the end of a vector, or of a line to a
-// closest approach. A leader that runs into an arrowhead's barbs seems to end there.
-pub table Ink | cost: Int | leader_cost: Int {
-  fringe      | 5         | 2
-  guide       | 10        | 5
-  spoke       | 30        | 15
-  vector      | 60        | 30
-  leader      | 80        | 40
-  tag         | 100       | 50
-  tip         | 400       | 30
-  barbs       | 400       | 300
-  hull        | 400       | 0
-  off_plot    | 1000      | 0
+// What a cell of the map can have in it, and what it costs for a tag to cover that cell, or for a
+// leader to take one step over it. A cell costs as much as its dearest ink. Costs only choose
+// between spots whose faults are as bad, so tuning one never changes what counts as a fault.
+pub table Ink | tag_cost: u16 | leader_cost: u16 {
+  fringe      | 5             | 2  // around a target's sectors, where her bands stand out
+  guide       | 10            | 5  // a thin line, or a target's sectors
+  spoke       | 30            | 15  // a line through her sectors
+  vector      | 60            | 30  // a shaft, or a line to a closest approach
+  tip         | 400           | 30  // around the end of either
+  barbs       | 400           | 300  // A leader that runs into an arrowhead's seems to end there.
+  hull        | 400           | 0  // Every leader starts on one. Another vessel's is charged separately.
+  off_plot    | 1000          | 0
+  tag         | 100           | 50
+  near_tag    | 0             | 0  // a tag, and the clearance around it
+  leader      | 80            | 40
+  kept_path   | 60            | 30  // a way that's being kept open for a leader
 }
+
+// A set of inks. It has a bit for each, since the search reads millions of cells.
+data Inks { bits: u16 = 0 }
+
+fn Inks.of(inks: [Ink]) -> Inks {
+  var found = Inks {}
+  for ink in inks { found.bits |= u16(1) << Int(ink) }
+  found
+}
+
+fn Inks.union(self, other: Inks) -> Inks { Inks { bits: @bits | other.bits } }
+fn Inks.has_any(self, other: Inks) -> Bool { @bits & other.bits != 0 }
+fn Inks.has(self, ink: Ink) -> Bool { @has_any(Inks.of([ink])) }
+
+// It's a fault for a tag to cover any of these, whatever they cost.
+const never_to_cover = Inks.of([:tip, :barbs, :hull, :off_plot, :tag])
+
+// For each step that a leader takes over another vessel's hull, or too near it.
+const cost_over_others_hull = 400
 
 // What can make a tag mislead a reader.
 data Faults {
@@ -75,27 +95,29 @@ fn Owner.add(edit self, vessel: Int) {
 fn Owner.is_other_than(self, vessel: Int) -> Bool { self != :nobody and self != :only(vessel) }
 
 pub type Clutter {
-  costs: List<Int>,
-  leader_costs: List<Int>,
+  inks: List<Inks>,
+  tag_costs: List<u16>,
+  leader_costs: List<u16>,
   hulls: List<Owner>,
   sectors: List<Owner>,
-  tags: List<Bool>,
 }
 
 pub fn Clutter.new() -> Clutter {
-  costs = List.filled_by(cells_across * cells_across, index => {
-    at = cell_middle(index % cells_across, index / cells_across)
-    if at.length() > plot_radius - 8.0 { Ink.off_plot.cost } else { 0 }
-  })
-
-  owners = List.filled(costs.size, Owner.nobody)
-  Clutter {
-    costs,
-    leader_costs: List.filled(costs.size, 0),
-    hulls: owners,
-    sectors: owners,
-    tags: List.filled(costs.size, false),
+  cells = cells_across * cells_across
+  var empty = Clutter {
+    inks: List.filled(cells, Inks {}),
+    tag_costs: List.filled(cells, u16(0)),
+    leader_costs: List.filled(cells, u16(0)),
+    hulls: List.filled(cells, Owner.nobody),
+    sectors: List.filled(cells, Owner.nobody),
   }
+
+  for index in 0..cells {
+    at = cell_middle(index % cells_across, index / cells_across)
+    if at.length() > plot_radius - 8.0 { empty.mark(index, :off_plot) }
+  }
+
+  empty
 }
 
 pub fn Clutter.add_disc(edit self, middle: Point, radius: F64, ink: Ink) {
@@ -139,10 +161,13 @@ pub fn Clutter.arrange(self, wanted: [Wanted]) -> List<Point> {
     order.sort_by(vessel => best[vessel].severity == 0)  // Those with a fault go first.
 
     // Two tags can each block the other's leader, whichever goes first. So some leaders' paths are
-    // made dear from the start.
+    // made dear from the start. They aren't marked as leaders, since it's no fault to cover a path
+    // that may not be used.
     var room = copy self
     for vessel, placed in best {
-      if rng.below(2) == 0 { room.add_line(wanted[vessel].anchor, placed.middle, :vector) }
+      if rng.below(2) == 0 {
+        room.add_line(wanted[vessel].anchor, placed.middle, :kept_path)
+      }
     }
 
     attempt = place_all(room, wanted, order, fine_turn)
@@ -189,18 +214,18 @@ fn Clutter.place(edit self, vessel: Int, wanted: Wanted, turn: Int) -> Placed {
   (spot, drawbacks) = best else panic("there's a spot toward the middle")
   each_cell(spot, (index, _) => @mark(index, :tag))
   border = vec2(clearance, clearance) * 2.0
-  each_cell(Rectangle { ..spot, size: size + border }, (index, _) => { @tags[index] = true })
+  each_cell(Rectangle { ..spot, size: size + border }, (index, _) => @mark(index, :near_tag))
   @add_line(anchor, spot.middle, :leader, reach: clearance + cell_size)
   Placed { middle: spot.middle, severity: drawbacks.severity }
 }
 
 fn Clutter.drawbacks(self, spot: Rectangle, leader: Leader) -> Drawbacks {
-  (total, worst) = @cost_under(spot)
+  (total, covered) = @cost_under(spot)
   var faults = leader.faults
-  if worst >= Ink.tag.cost {
+  if covered.has_any(never_to_cover) {
     faults.hides_something = true
   } else {
-    if worst >= Ink.leader.cost { faults.leader_meets_tag = true }
+    if covered.has(:leader) { faults.leader_meets_tag = true }
     faults.is_on_others_sectors = @is_on_others_sectors(spot, leader.vessel)
   }
 
@@ -224,10 +249,10 @@ fn Leader.extend(edit self, room: Clutter, length: Int) {
     at = @anchor + @outward * F64(@length)
     index = cell_of(at.y) * cells_across + cell_of(at.x)
     @cost += room.leader_costs[index]
-    if room.tags[index] { @faults.leader_meets_tag = true }
+    if room.inks[index].has(:near_tag) { @faults.leader_meets_tag = true }
     if room.hulls[index].is_other_than(@vessel) {
       @faults.leader_meets_hull = true
-      @cost += Ink.hull.cost
+      @cost += cost_over_others_hull
     }
   }
 }
@@ -253,19 +278,20 @@ fn beside(anchor: Point, outward: Point, gap: F64, size: Point) -> Rectangle {
 }
 
 fn Clutter.mark(edit self, index: Int, ink: Ink) {
-  @costs[index] = max(@costs[index], ink.cost)
+  @inks[index] = @inks[index].union(Inks.of([ink]))
+  @tag_costs[index] = max(@tag_costs[index], ink.tag_cost)
   @leader_costs[index] = max(@leader_costs[index], ink.leader_cost)
 }
 
-// Returns the cost of all the cells, and of the dearest.
-fn Clutter.cost_under(self, spot: Rectangle) -> (Int, Int) {
-  var total = 0, worst = 0
+// Returns the cost of all the cells, and what's in them.
+fn Clutter.cost_under(self, spot: Rectangle) -> (Int, Inks) {
+  var total = 0, covered = Inks {}
   each_cell(spot, (index, _) => {
-    total += @costs[index]
-    worst = max(worst, @costs[index])
+    total += @tag_costs[index]
+    covered = covered.union(@inks[index])
   })
 
-  (total, worst)
+  (total, covered)
 }
 
 // Visits points along a line, from end to end, no more than a cell apart.
