@@ -5,6 +5,7 @@ import ./bearing
 import ./clutter { Clutter }
 import ./frame { Frame }
 import ./palette
+import ./placement
 import ./scale { Scale, plot_radius }
 import ./scene { Kind, Scene, Vessel }
 import ./sectors { Margin }
@@ -185,11 +186,11 @@ fn Plot.tags(self, vessels: [Vessel], contacts: [Contact], room: Clutter) -> (Ht
   tags = [tag.for_own_ship(vessels[0].name)]
     + contacts.map(contact => tag.for_target(contact.number, contact.vessel.name, contact.seen))
   wanted = List.filled_by(tags.size, index => {
-    clutter.Wanted { anchor: @position(vessels[index]), size: tags[index].size() }
+    placement.Wanted { anchor: @position(vessels[index]), size: tags[index].size() }
   })
 
   var leaders: Html = "", cards: Html = ""
-  for index, middle in room.arrange(wanted) {
+  for index, middle in placement.arrange(room, wanted) {
     leaders.add(symbols.leader(wanted[index].anchor, middle, tags[index].color))
     cards.add(svg.group("tag", middle, tags[index].draw()))
   }
