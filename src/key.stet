@@ -97,5 +97,6 @@ fn cut_vector_entry() -> Entry {
 fn track(is_cut: Bool) -> Html {
   run = tip - tail
   vector = symbols.Vector { along: run.normalize_or_zero(), length: run.length(), is_cut }
-  svg.group("track", tail, "{vector.draw_shaft()}{vector.draw_head()}")
+  head = if is_cut { vector.draw_hollow_head() } else { vector.draw_solid_head() }
+  svg.group("track", tail, "{vector.draw_shaft()}{head}")
 }

@@ -21,8 +21,6 @@ const own_fan_radius = plot_radius - 7.0
 const target_fan_radius = 38.0
 const target_band_radius = 52.0
 const risk_radius = 46.0
-const hull_radius = 15.0
-const half_keel = 9.0
 const tip_radius = 10.0
 
 // Draws in layers, so that no vessel's sectors hide another's hull. A vector's shaft goes
@@ -71,8 +69,7 @@ fn Plot.over_hulls(self, vessels: [Vessel], risks: [Risk]) -> Html {
   var marks: Html = ""
   for risk in risks { marks.add(symbols.closest_point(risk.closest)) }
   for vessel in vessels {
-    vector = @vector(vessels[0], vessel)
-    marks.add(@track(vessel, if vector.is_cut { "" } else { vector.draw_head() }))
+    marks.add(@track(vessel, @vector(vessels[0], vessel).draw_solid_head()))
   }
 
   marks
@@ -85,7 +82,7 @@ fn Plot.hollow_heads(self, vessels: [Vessel]) -> Html {
   for vessel in vessels {
     vector = @vector(vessels[0], vessel)
     if vector.is_cut {
-      heads.add(svg.group("cut", @position(vessel), vector.draw_head()))
+      heads.add(svg.group("cut", @position(vessel), vector.draw_hollow_head()))
     }
   }
 
@@ -214,9 +211,9 @@ fn Plot.clutter(self, vessels: [Vessel], risks: [Risk]) -> Clutter {
 
   for index, vessel in vessels {
     at = @position(vessel)
-    keel = svg.polar(@frame.direction(vessel.heading), half_keel)
-    room.add_disc(at, hull_radius, :hull)
-    room.add_hull(index, at - keel, at + keel, hull_radius - half_keel)
+    keel = svg.polar(@frame.direction(vessel.heading), symbols.half_keel)
+    room.add_disc(at, symbols.hull_radius, :hull)
+    room.add_hull(index, at - keel, at + keel, symbols.half_beam)
 
     vector = @vector(vessels[0], vessel)
     (tip, head) = (at + vector.tip(), vector.head())

@@ -6,6 +6,13 @@ import ./scene { Kind }
 import ./sectors { Light, Margin }
 import ./svg { Pen, Point }
 
+// These describe the outline that `hull` draws, so that tags and leaders can keep off it. It's all
+// within `hull_radius` of her middle, and within `half_beam` of a keel that runs `half_keel` fore
+// and aft.
+pub const half_keel = 9.0
+pub const half_beam = 6.0
+pub const hull_radius = half_keel + half_beam
+
 pub fn hull(color: Str) -> Html {
   "<path class='hull' d='M0,-14 Q6,-7 5.5,1 L4.5,11 H-4.5 L-5.5,1 Q-6,-7 0,-14 Z' fill='{color}' stroke='{palette.sea}' stroke-width='1.5'/>\n"
 }
@@ -100,20 +107,26 @@ pub fn Vector.draw_shaft(self) -> Html {
   ])
 }
 
-pub fn Vector.draw_head(self) -> Html {
+// It's empty if she's stopped, or the vector is cut.
+pub fn Vector.draw_solid_head(self) -> Html {
+  if @is_cut or @length == 0.0 { return "" }
+  outline = @head_outline()
+  Html.join([
+    svg.stroke("edge", outline, Pen { color: palette.sea, width: 2.0 }),
+    svg.fill("arrowhead", outline, palette.track),
+  ])
+}
+
+// A vector that's cut has this in place of a solid one.
+pub fn Vector.draw_hollow_head(self) -> Html {
+  outline = @head_outline()
+  Html.join([
+    svg.stroke("edge", outline, Pen { color: palette.sea, width: 3.4 }),
+    svg.stroke("hollow_head", outline, Pen { color: palette.track, width: 1.6 }),
+  ])
+}
+
+fn Vector.head_outline(self) -> Text {
   (neck, barb) = (@tip() - @head(), @head().perpendicular() * 0.45)
-  arrowhead = "M{svg.pair(@tip())} L{svg.pair(neck + barb)} L{svg.pair(neck - barb)} Z"
-  if @is_cut {
-    Html.join([
-      svg.stroke("edge", arrowhead, Pen { color: palette.sea, width: 3.4 }),
-      svg.stroke("hollow_head", arrowhead, Pen { color: palette.track, width: 1.6 }),
-    ])
-  } else if @length > 0.0 {
-    Html.join([
-      svg.stroke("edge", arrowhead, Pen { color: palette.sea, width: 2.0 }),
-      svg.fill("arrowhead", arrowhead, palette.track),
-    ])
-  } else {
-    ""
-  }
+  "M{svg.pair(@tip())} L{svg.pair(neck + barb)} L{svg.pair(neck - barb)} Z"
 }
