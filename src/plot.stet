@@ -1,7 +1,7 @@
 // Draws a scene in one frame, around own ship at the origin.
 import markup
 import vectors { vec2 }
-import ./bearing
+import ./bearing { Bearing }
 import ./clutter { Clutter }
 import ./frame { Frame }
 import ./palette
@@ -11,8 +11,8 @@ import ./scene { Kind, Scene, Vessel }
 import ./sectors { Margin }
 import ./sighting { Sighting }
 import ./svg { Font, Pen, Point }
-import ./symbols
-import ./tag
+import ./symbols { Vector }
+import ./tag { Tag }
 
 pub data Plot { frame: Frame, scale: Scale, band: Margin }
 
@@ -21,72 +21,38 @@ const own_fan_radius = plot_radius - 7.0
 const target_fan_radius = 38.0
 const target_band_radius = 52.0
 const risk_radius = 46.0
-const tip_radius = 10.0
 
-// Draws in layers, so that no vessel's sectors hide another's hull. A vector's shaft goes
-// under the hulls, to leave each bow clear, and so does a tag's leader. An arrowhead goes over
-// them, or a short one wouldn't show.
+// How far tags keep from the point of a closest approach.
+const closest_point_room = 10.0
+
+// Draws in layers, from the bottom up, so that no vessel's sectors hide another's hull. A vector's
+// shaft goes under the hulls, to leave each bow clear, and so does a tag's leader. An arrowhead
+// goes over them, or a short one wouldn't show. A hollow one may be all that shows of its vector,
+// so it isn't cut off at the rim, and goes over everything.
 pub fn Plot.draw(self, situation: Scene, sightings: [Sighting]) -> Html {
-  own = situation.own
-  contacts = @contacts(situation, sightings)
-  vessels = [own] + contacts.map(contact => contact.vessel)
-  risks = @risks(contacts)
-  (leaders, cards) = @tags(vessels, contacts, @clutter(vessels, risks))
-  var picture: Html = "<circle r='{plot_radius}' fill='{palette.sea}'/>\n"
-  picture.add(@range_rings())
-  picture.add(@compass())
-  picture.add(@cut_at_rim(@under_hulls(vessels, risks)))
-  picture.add(leaders)
-  for contact in contacts {
-    color = palette.of_label(contact.seen.label)
-    picture.add(@aboard("target", contact.vessel, symbols.hull(color)))
-  }
-
-  picture.add(@aboard("own", own, symbols.hull(palette.own_hull)))
-  picture.add(@cut_at_rim(@over_hulls(vessels, risks)))
-  picture.add(cards)
-  picture.add(@hollow_heads(vessels))
-  picture
-}
-
-// Own ship is the first of the vessels.
-fn Plot.under_hulls(self, vessels: [Vessel], risks: [Risk]) -> Html {
-  (own, targets) = (vessels[0], vessels[1..])
-  var marks = @aboard("own", own, @own_fan(own.kind))
-  for risk in risks {
-    marks.add(svg.group("target", risk.now, symbols.risk_ring(risk_radius, 5.0)))
-  }
-
-  fans = Kind.all.map(kind => @target_fan(kind))
-  for target in targets { marks.add(@aboard("target", target, fans[Int(target.kind)])) }
-  for target in targets { marks.add(@line_of_sight(target)) }
-  for risk in risks { marks.add(symbols.approach_line(risk.now, risk.closest)) }
-  for vessel in vessels { marks.add(@track(vessel, @vector(own, vessel).draw_shaft())) }
-  marks
-}
-
-fn Plot.over_hulls(self, vessels: [Vessel], risks: [Risk]) -> Html {
-  var marks: Html = ""
-  for risk in risks { marks.add(symbols.closest_point(risk.closest)) }
-  for vessel in vessels {
-    marks.add(@track(vessel, @vector(vessels[0], vessel).draw_solid_head()))
-  }
-
-  marks
-}
-
-// These may be all that shows of a vector, so they aren't cut off at the rim, and go over
-// everything.
-fn Plot.hollow_heads(self, vessels: [Vessel]) -> Html {
-  var heads: Html = ""
-  for vessel in vessels {
-    vector = @vector(vessels[0], vessel)
-    if vector.is_cut {
-      heads.add(svg.group("cut", @position(vessel), vector.draw_hollow_head()))
-    }
-  }
-
-  heads
+  vessels = @vessels(situation, sightings)
+  marks = @marks(vessels)
+  (leaders, cards) = draw_tags(vessels)
+  under_hulls = Html.join([
+    marks.own_sectors,
+    marks.risk_rings,
+    marks.target_sectors,
+    marks.lines_of_sight,
+    marks.approach_lines,
+    marks.shafts,
+  ])
+  Html.join([
+    "<circle r='{plot_radius}' fill='{palette.sea}'/>\n",
+    @range_rings(),
+    @compass(),
+    @cut_at_rim(under_hulls),
+    leaders,
+    marks.target_hulls,
+    marks.own_hull,
+    @cut_at_rim(Html.join([marks.closest_points, marks.solid_heads])),
+    cards,
+    marks.hollow_heads,
+  ])
 }
 
 // A fitted scale leaves nothing to cut off.
@@ -94,46 +60,141 @@ fn Plot.cut_at_rim(self, take marks: Html) -> Html {
   if @scale.range is none { marks } else { svg.clip(marks) }
 }
 
-// A target that's in the picture. She has her number in the table, whoever else is left out.
-data Contact { number: Int, vessel: Vessel, seen: Sighting }
-
-fn Plot.contacts(self, situation: Scene, sightings: [Sighting]) -> List<Contact> {
-  // No target within the range is lost, and none is given another's number or findings.
-  claim every index, seen in sightings {
-    if @scale.shows(seen.range) { result.any(contact => contact.number == index + 1) }
-  }
-
-  claim every contact in result {
-    1 <= contact.number <= sightings.size
-      and identical(contact.vessel, situation.targets[contact.number - 1])
-      and identical(contact.seen, sightings[contact.number - 1])
-      and @scale.shows(contact.seen.range)
-  }
-
-  var contacts = List<Contact>()
-  for index, seen in sightings {
-    if not @scale.shows(seen.range) { continue }
-    contacts.push(Contact { number: index + 1, vessel: situation.targets[index], seen })
-  }
-
-  contacts
+// A vessel that's in the picture, and where her marks go.
+data Plotted {
+  vessel: Vessel,
+  role: Role,
+  at: Point,
+  bow: Bearing,  // clockwise from the top of the plot
+  vector: Vector,
+  closest: Point?,  // where she'll lie from own ship at her closest, if there's a risk of collision
 }
 
-// Where a target with a risk of collision is, and where she'll lie from own ship at her closest.
-data Risk { now: Point, closest: Point }
+// A target has her number in the table, whoever else is left out.
+type Role = own | target(number: Int, seen: Sighting)
 
-fn Plot.risks(self, contacts: [Contact]) -> List<Risk> {
-  var risks = List<Risk>()
-  for contact in contacts {
-    if contact.seen.duty is none { continue }
-    closest = contact.seen.approach else panic("only a closing target is a risk")
-    risks.push(Risk {
-      now: @position(contact.vessel),
-      closest: svg.point(@frame.turn(closest.offset) * @scale.pixels_per_mile),
-    })
+// Tags choose their places in this order. Own ship goes first, since the middle of the plot is the
+// most crowded.
+fn Plot.vessels(self, situation: Scene, sightings: [Sighting]) -> List<Plotted> {
+  // No target within the range is lost, and none is given another's number or findings.
+  claim every index, seen in sightings {
+    if @scale.shows(seen.range) {
+      result.any(plotted => plotted.role is :target(number, _) and number == index + 1)
+    }
   }
 
-  risks
+  claim every plotted in result {
+    match plotted.role {
+      :own => identical(plotted.vessel, situation.own)
+      :target(number, seen) => 1 <= number <= sightings.size
+        and identical(plotted.vessel, situation.targets[number - 1])
+        and identical(seen, sightings[number - 1])
+        and @scale.shows(seen.range)
+    }
+  }
+
+  own = situation.own
+  var vessels: List<Plotted> = [@locate(own, own, :own)]
+  for index, seen in sightings {
+    if not @scale.shows(seen.range) { continue }
+    vessels.push(@locate(own, situation.targets[index], :target(index + 1, seen)))
+  }
+
+  vessels
+}
+
+fn Plot.locate(self, own: Vessel, vessel: Vessel, role: Role) -> Plotted {
+  at = svg.point(@frame.position(vessel) * @scale.pixels_per_mile)
+  Plotted {
+    vessel,
+    role,
+    at,
+    bow: @frame.direction(vessel.heading),
+    vector: @vector(own, vessel, at),
+    closest: if role is :target(_, seen) { @closest_point(seen) } else { none },
+  }
+}
+
+fn Plot.vector(self, own: Vessel, vessel: Vessel, at: Point) -> Vector {
+  motion = svg.point(@frame.velocity(vessel) * @scale.pixels_per_knot())
+  (along, is_cut) = (motion.normalize_or_zero(), @scale.cuts_vector(own, vessel))
+  length = if is_cut { distance_to_rim(at, along) } else { motion.length() }
+  Vector { along, length, is_cut }
+}
+
+// Returns how far it is along a unit vector to where that leaves the plot.
+fn distance_to_rim(from: Point, along: Point) -> F64 {
+  // Rounding can put a vessel that's running along the rim a hair outside it.
+  half_chord = max(plot_radius.powi(2) - from.cross(along).powi(2), 0.0).sqrt()
+  half_chord - from.dot(along)
+}
+
+// Returns none unless there's a risk of collision.
+fn Plot.closest_point(self, seen: Sighting) -> Point? {
+  if seen.duty is none { return none }
+  closest = seen.approach else panic("only a closing target is a risk")
+  svg.point(@frame.turn(closest.offset) * @scale.pixels_per_mile)
+}
+
+// The vessels' marks, sorted into layers.
+data Marks {
+  own_sectors: Html = "",
+  risk_rings: Html = "",
+  target_sectors: Html = "",
+  lines_of_sight: Html = "",
+  approach_lines: Html = "",
+  shafts: Html = "",
+  target_hulls: Html = "",
+  own_hull: Html = "",
+  closest_points: Html = "",
+  solid_heads: Html = "",
+  hollow_heads: Html = "",
+}
+
+fn Plot.marks(self, vessels: [Plotted]) -> Marks {
+  target_fans = Kind.all.map(kind => @target_fan(kind))
+  var marks = Marks {}
+  for plotted in vessels {
+    kind = plotted.vessel.kind
+    match plotted.role {
+      :own => {
+        marks.own_sectors.add(plotted.aboard(@own_fan(kind)))
+        marks.own_hull.add(plotted.aboard(symbols.hull(palette.own_hull)))
+      }
+      :target(_, seen) => {
+        marks.target_sectors.add(plotted.aboard(target_fans[Int(kind)]))
+        marks.target_hulls.add(plotted.aboard(symbols.hull(palette.of_label(seen.label))))
+
+        // This passes through the sector of hers that own ship is in.
+        marks.lines_of_sight.add(svg.line("sight", svg.origin, plotted.at, symbols.sight_pen))
+      }
+    }
+
+    marks.add_vector(plotted.at, plotted.vector)
+    if plotted.closest is some(closest) { marks.add_risk(plotted.at, closest) }
+  }
+
+  marks
+}
+
+// Takes something that's drawn bow up, and puts it on her, turned to her heading.
+fn Plotted.aboard(self, content: Html) -> Html {
+  svg.group(if @role is :own { "own" } else { "target" }, @at, content, @bow)
+}
+
+// This isn't drawn `aboard`, because her heading has no say in where she goes.
+fn Marks.add_vector(edit self, at: Point, vector: Vector) {
+  @shafts.add(svg.group("track", at, vector.draw_shaft()))
+  @solid_heads.add(svg.group("track", at, vector.draw_solid_head()))
+  if vector.is_cut {
+    @hollow_heads.add(svg.group("cut", at, vector.draw_hollow_head()))
+  }
+}
+
+fn Marks.add_risk(edit self, at: Point, closest: Point) {
+  @risk_rings.add(svg.group("target", at, symbols.risk_ring(risk_radius, 5.0)))
+  @approach_lines.add(symbols.approach_line(at, closest))
+  @closest_points.add(symbols.closest_point(closest))
 }
 
 fn Plot.own_fan(self, kind: Kind) -> Html {
@@ -153,99 +214,67 @@ fn Plot.target_fan(self, kind: Kind) -> Html {
   ])
 }
 
-// This passes through the sector of hers that own ship is in.
-fn Plot.line_of_sight(self, target: Vessel) -> Html {
-  svg.line("sight", svg.origin, @position(target), symbols.sight_pen)
-}
-
-// This isn't drawn `aboard`, because her heading has no say in where she goes.
-fn Plot.track(self, vessel: Vessel, content: Html) -> Html {
-  svg.group("track", @position(vessel), content)
-}
-
-fn Plot.vector(self, own: Vessel, vessel: Vessel) -> symbols.Vector {
-  motion = svg.point(@frame.velocity(vessel) * @scale.pixels_per_knot())
-  (along, is_cut) = (motion.normalize_or_zero(), @scale.cuts_vector(own, vessel))
-  length = if is_cut { distance_to_rim(@position(vessel), along) } else { motion.length() }
-  symbols.Vector { along, length, is_cut }
-}
-
-// Returns how far it is along a unit vector to where that leaves the plot.
-fn distance_to_rim(from: Point, along: Point) -> F64 {
-  // Rounding can put a vessel that's running along the rim a hair outside it.
-  half_chord = max(plot_radius.powi(2) - from.cross(along).powi(2), 0.0).sqrt()
-  half_chord - from.dot(along)
-}
-
-// Returns the leaders, and the cards. Own ship is the first of the vessels, so she chooses first,
-// since the middle of the plot is the most crowded.
-fn Plot.tags(self, vessels: [Vessel], contacts: [Contact], room: Clutter) -> (Html, Html) {
-  tags = [tag.for_own_ship(vessels[0].name)]
-    + contacts.map(contact => tag.for_target(contact.number, contact.vessel.name, contact.seen))
+// Returns the leaders, and the cards.
+fn draw_tags(vessels: [Plotted]) -> (Html, Html) {
+  tags = vessels.map(plotted => plotted.tag())
   wanted = List.filled_by(tags.size, index => {
-    placement.Wanted { anchor: @position(vessels[index]), size: tags[index].size() }
+    placement.Wanted { anchor: vessels[index].at, size: tags[index].size() }
   })
 
   var leaders: Html = "", cards: Html = ""
-  for index, middle in placement.arrange(room, wanted) {
-    leaders.add(symbols.leader(wanted[index].anchor, middle, tags[index].color))
+  for index, middle in placement.arrange(clutter_of(vessels), wanted) {
+    leaders.add(symbols.leader(vessels[index].at, middle, tags[index].color))
     cards.add(svg.group("tag", middle, tags[index].draw()))
   }
 
   (leaders, cards)
 }
 
-// Returns a map of what the tags should keep off. Own ship is the first of the vessels.
-fn Plot.clutter(self, vessels: [Vessel], risks: [Risk]) -> Clutter {
-  var room = Clutter()
-  for spoke in @spokes(vessels[0]) { room.add_line(svg.origin, spoke * plot_radius, :guide) }
-  for index in 1..vessels.size {
-    at = @position(vessels[index])
-    room.add_line(svg.origin, at, :guide)
-    room.add_sectors(index, at, target_band_radius)
-    room.add_disc(at, target_fan_radius + 5.0, :guide)
-    for spoke in @spokes(vessels[index]) {
-      room.add_line(at, at + spoke * target_band_radius, :spoke)
-    }
+fn Plotted.tag(self) -> Tag {
+  match @role {
+    :own => tag.for_own_ship(@vessel.name)
+    :target(number, seen) => tag.for_target(number, @vessel.name, seen)
   }
+}
 
-  for index, vessel in vessels {
-    at = @position(vessel)
-    keel = svg.polar(@frame.direction(vessel.heading), symbols.half_keel)
+// Returns a map of what the tags should keep off.
+fn clutter_of(vessels: [Plotted]) -> Clutter {
+  var room = Clutter()
+  for index, plotted in vessels {
+    at = plotted.at
+    match plotted.role {
+      :own => for spoke in plotted.spokes() { room.add_line(at, at + spoke * plot_radius, :guide) }
+      :target(_, _) => {
+        room.add_line(svg.origin, at, :guide)
+        room.add_sectors(index, at, target_band_radius)
+        room.add_disc(at, target_fan_radius + 5.0, :guide)
+        for spoke in plotted.spokes() { room.add_line(at, at + spoke * target_band_radius, :spoke) }
+      }
+    }
+
+    keel = svg.polar(plotted.bow, symbols.half_keel)
     room.add_disc(at, symbols.hull_radius, :hull)
     room.add_hull(index, at - keel, at + keel, symbols.half_beam)
 
-    vector = @vector(vessels[0], vessel)
-    (tip, head) = (at + vector.tip(), vector.head())
+    (tip, head) = (at + plotted.vector.tip(), plotted.vector.head())
     room.add_line(at, tip, :vector)
     room.add_disc(tip - head * 0.5, head.length() + 2.0, :tip)
     room.add_disc(tip - head, head.length() * 0.7, :barbs)
-  }
 
-  for risk in risks {
-    room.add_disc(risk.now, risk_radius + 5.0, :guide)
-    room.add_line(risk.now, risk.closest, :vector)
-    room.add_disc(risk.closest, tip_radius, :tip)
+    if plotted.closest is some(closest) {
+      room.add_disc(at, risk_radius + 5.0, :guide)
+      room.add_line(at, closest, :vector)
+      room.add_disc(closest, closest_point_room, :tip)
+    }
   }
 
   room
 }
 
 // Returns the directions of her heading line, and of the middles of her bands.
-fn Plot.spokes(self, vessel: Vessel) -> List<Point> {
+fn Plotted.spokes(self) -> List<Point> {
   stern = sectors.Light.stern.sector()
-  [0, stern.from, stern.to].map(relative => {
-    svg.polar(bearing.normalize(@frame.direction(vessel.heading) + relative), 1.0)
-  })
-}
-
-fn Plot.position(self, vessel: Vessel) -> Point {
-  svg.point(@frame.position(vessel) * @scale.pixels_per_mile)
-}
-
-// Takes something that's drawn bow up, and puts it on a vessel, turned to her heading.
-fn Plot.aboard(self, class: Str, vessel: Vessel, content: Html) -> Html {
-  svg.group(class, @position(vessel), content, @frame.direction(vessel.heading))
+  [0, stern.from, stern.to].map(relative => svg.polar(bearing.normalize(@bow + relative), 1.0))
 }
 
 fn Plot.range_rings(self) -> Html {
