@@ -3,7 +3,7 @@
 import vectors { Vec2, vec2 }
 import extra/space
 import ./bearing { Bearing }
-import ./rounding
+import ./rotation_lemmas
 import ./scene { Knots, Miles, Vessel }
 
 // The cosine and sine of a turn. The prover can't see into trigonometry, so this is checked as each
@@ -54,9 +54,10 @@ pub proof fn distances_are_unchanged(frame: Frame, a: Vessel, b: Vessel) {
   between = frame.position(b) - frame.position(a)
   turned = a.offset_to(b).rotate(frame.rotation)
   origin = vec2(frame.east, frame.north)
-  rounding.rotation_is_linear(origin, vec2(a.east, a.north), vec2(b.east, b.north), frame.rotation)
-  rounding.near_vectors_have_near_lengths(between, turned)
-  rounding.rotation_keeps_length(a.offset_to(b), frame.rotation)
+  (from, to) = (vec2(a.east, a.north), vec2(b.east, b.north))
+  rotation_lemmas.rotation_is_linear(origin, from, to, frame.rotation)
+  rotation_lemmas.near_vectors_have_near_lengths(between, turned)
+  rotation_lemmas.rotation_keeps_length(a.offset_to(b), frame.rotation)
 }
 
 // No frame changes the angle between two directions, such as a heading and a course.
