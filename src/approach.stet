@@ -1,5 +1,6 @@
 // How near a target will come, and when, if both vessels keep their ground tracks.
 import vectors { Vec2 }
+import ./rounding
 import ./scene { Vessel }
 
 pub type Cpa = Decimal(2)   // in nautical miles
@@ -23,19 +24,15 @@ pub fn Approach.is_a_risk(self, limits: Limits) -> Bool {
   @cpa <= limits.cpa and @tcpa <= Tcpa.units(limits.tcpa * 10)
 }
 
-// Floats can leave a figure that's exactly halfway, such as 3.75 minutes, a hair to either side.
-// This rounds it up however the scene is turned.
-const tie_allowance = 1e-8
-
 // The target has to be closing.
 pub fn closest(own: Vessel, target: Vessel) -> Approach {
   (start, motion) = (own.offset_to(target), target.velocity() - own.velocity())
   hours = -start.dot(motion) / motion.length_squared()
   offset = start + motion * hours
   Approach {
-    cpa: Cpa.from_float(offset.length() + tie_allowance, :half_up)
+    cpa: Cpa.from_float(offset.length() + rounding.cpa_miles, :half_up)
       else panic("she comes no farther off than she is now"),
-    tcpa: Tcpa.from_float(hours * 60.0 + tie_allowance, :half_up)
+    tcpa: Tcpa.from_float(hours * 60.0 + rounding.tcpa_minutes, :half_up)
       else panic("she's closing, so she gets there in the end"),
     offset,
   }

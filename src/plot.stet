@@ -6,6 +6,7 @@ import ./clutter { Clutter }
 import ./frame { Frame }
 import ./palette
 import ./placement
+import ./rounding
 import ./scale { Scale, plot_radius }
 import ./scene { Kind, Scene, Vessel }
 import ./sectors { Margin }
@@ -281,8 +282,8 @@ fn Plot.range_rings(self) -> Html {
   step = F64(@scale.ring_miles) * @scale.pixels_per_mile
   var rings: Html = "", radius = step
 
-  // The rim stands for a ring that's on it, even if rounding leaves that a hair inside.
-  while radius < plot_radius - 0.01 {
+  // The rim stands for a ring that's on it.
+  while radius < plot_radius - rounding.ring_pixels {
     rings.add(
       "<circle class='ring' r='{svg.number(radius)}' fill='none' stroke='{palette.grid}' stroke-opacity='0.35'/>\n"
     )

@@ -1,5 +1,6 @@
 // Fits a scene into a round plot, or scales the plot to a range that the instructor chose. Both
 // plots of a scene use the same scale.
+import ./rounding
 import ./scene { Scene, Vessel }
 
 pub const plot_radius = 300.0
@@ -16,9 +17,6 @@ const vector_times: [Int] = [1, 2, 5, 10, 20, 30, 60, 120, 180, 360, 600, 720, 1
 // From own ship to the rim.
 pub type Range = RangeMiles where 0.25 <= it <= 96, "has to be from 0.25 to 96 miles"
 pub type RangeMiles = Decimal(2)
-
-// Floats can leave a distance that's exactly on a limit a hair to either side of it.
-const tie_allowance = 1e-9
 
 pub data Scale {
   pixels_per_mile: F64,
@@ -48,7 +46,7 @@ fn fit(situation: Scene) -> Scale {
   farthest = situation.targets.map(target => own.range_to(target)).max() else 1.0
 
   // Vectors are as long as they can be without crowding out the vessels.
-  vector_seconds = vector_time(vessels, (0.6 + tie_allowance) * farthest)
+  vector_seconds = vector_time(vessels, (0.6 + rounding.run_fraction) * farthest)
 
   var pixels_per_mile = target_radius / farthest
   for vessel in vessels {
@@ -69,7 +67,7 @@ fn at_range(range: Range, situation: Scene) -> Scale {
   Scale {
     pixels_per_mile: plot_radius / miles,
     ring_miles: ring_interval(miles),
-    vector_seconds: vector_time(situation.vessels(), (0.5 + tie_allowance) * miles),
+    vector_seconds: vector_time(situation.vessels(), (0.5 + rounding.run_fraction) * miles),
     range,
   }
 }
@@ -93,7 +91,7 @@ pub fn Scale.shows(self, miles: F64) -> Bool {
   claim if @range is some(chosen) and result { miles < F64(chosen) + 1e-6 }
 
   range = @range else return true
-  miles <= F64(range) + tie_allowance
+  miles <= F64(range) + rounding.rim_miles
 }
 
 // Whether a vessel is in the picture, and the tip of her vector is past the rim.
@@ -115,7 +113,7 @@ fn ring_interval(radius_miles: F64) -> RingMiles {
   var power = RingMiles.units(1)
   loop {
     for factor in [1, 2, 5] {
-      if F64(power * factor) * 6.0 > radius_miles + tie_allowance { return power * factor }
+      if F64(power * factor) * 6.0 > radius_miles + rounding.rim_miles { return power * factor }
     }
 
     power = power * 10

@@ -3,13 +3,13 @@ import ./approach { Approach, Limits }
 import ./bearing { Bearing }
 import ./duty { Duty }
 import ./encounter { Encounter, Label, Margins }
+import ./rounding
 import ./scene { Kind, Knots, Scene, Vessel }
 
 pub type Trend = closing | steady | opening
 
-// A range that changes by less than this many knots is steady. The allowance is for rounding, which
-// would otherwise put a rate of exactly 0.05 on either side, depending on the speeds.
-const least_range_rate = 0.05 - 1e-9
+// A range that changes by less than this many knots is steady.
+const least_range_rate = 0.05 - rounding.range_rate_knots
 
 pub data Sighting {
   encounter: Encounter,
@@ -20,14 +20,9 @@ pub data Sighting {
   duty: Duty?,          // if there's a risk of collision
 }
 
-// Floats can leave a range that's exactly halfway, or exactly 0.1, a hair to either side, depending
-// on the bearing. This lifts it clear. It isn't a round number, or another range that someone could
-// write would be lifted onto the edge.
-const range_allowance = 1e-10 / 3.0
-
 // In nautical miles. A range that's exactly halfway rounds up.
 pub fn Sighting.range_figure(self) -> Text {
-  miles = @range + range_allowance
+  miles = @range + rounding.range_figure_miles
   miles.to_fixed(if miles < 0.1 { 3 } else { 2 })
 }
 
