@@ -24,10 +24,10 @@ fn findings(seen: Sighting) -> List<Text> {
     bearing.figure(seen.encounter.bearing),
     bearing.figure(seen.encounter.aspect),
     seen.label.text,
-    seen.approach?.cpa.text() else "-",
-    seen.approach?.tcpa.text() else "-",
-    seen.duty?.gives_way.name else "-",
-    seen.duty?.rule.text() else "-",
+    seen.cpa_figure(),
+    seen.tcpa_figure(),
+    seen.gives_way_figure(),
+    seen.rule_figure(),
   ]
 }
 

@@ -1,9 +1,8 @@
 // Says who gives way when there's a risk of collision, between two vessels that are in sight of
 // each other in open water.
 import ./bearing { Bearing }
-import ./encounter { Encounter, Margins }
+import ./encounter { Encounter, Margins, Side }
 import ./scene { Kind }
-import ./sectors { Light }
 
 pub type Party = own | target | both | unknown
 
@@ -49,7 +48,7 @@ pub fn decide(meeting: Encounter, own: Kind, target: Kind, margins: Margins) -> 
   match own {
     :sailing => Duty { gives_way: :unknown, rule: 12 }
     :power if meeting.label(margins) is :head_on => Duty { gives_way: :both, rule: 14 }
-    :power => when_crossing(side(meeting.bearing), side(meeting.aspect))
+    :power => when_crossing(encounter.side_of(meeting.bearing), encounter.side_of(meeting.aspect))
     :fishing | :restricted => both_keep_clear
   }
 }
@@ -60,14 +59,6 @@ const both_keep_clear = Duty { gives_way: :both, rule: 8 }
 // `relative` is where the vessel lies from the other's bow.
 fn may_be_overtaking(relative: Bearing, margins: Margins) -> Bool {
   encounter.zone(relative, margins) is :band | :astern
-}
-
-type Side = dead_ahead | starboard | port
-
-// Only for a vessel that's forward of the stern sector.
-fn side(relative: Bearing) -> Side {
-  if relative == 0 { return :dead_ahead }
-  if Light.green.sector().has(relative) { :starboard } else { :port }
 }
 
 // Takes where each vessel lies from the other. One that has the other to port shows her red.

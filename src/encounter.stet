@@ -29,6 +29,14 @@ pub fn zone(relative: Bearing, margins: Margins) -> Zone {
   if sectors.nearly_ahead(margins.head_on).has(relative) { :ahead } else { :side }
 }
 
+pub type Side = dead_ahead | starboard | port
+
+// Only for a vessel that's forward of the stern sector.
+pub fn side_of(relative: Bearing) -> Side {
+  if relative == 0 { return :dead_ahead }
+  if Light.green.sector().has(relative) { :starboard } else { :port }
+}
+
 table label_for(target: Zone, own: Zone) -> Label {
   :band   | _       => :doubtful
   _       | :band   => :doubtful

@@ -34,16 +34,16 @@ fn centered_on(own: Vessel, up: Bearing) -> Frame {
 // Returns where a true direction points, clockwise from the top of the picture.
 pub fn Frame.direction(self, direction: Bearing) -> Bearing { bearing.relative(direction, @up) }
 
+// Takes a vector that runs east and north, and returns it as one that runs to the right and upward.
+pub fn Frame.turn(self, vector: Vec2<F64>) -> Vec2<F64> { vector.rotate(@rotation) }
+
 // Returns where a vessel is, in miles to the right of own ship and above her.
 pub fn Frame.position(self, vessel: Vessel) -> Vec2<F64> {
-  vec2(vessel.east - @east, vessel.north - @north).rotate(@rotation)
+  @turn(vec2(vessel.east - @east, vessel.north - @north))
 }
 
-// Takes miles east and north of own ship, and returns miles to her right and above her.
-pub fn Frame.turn(self, offset: Vec2<F64>) -> Vec2<F64> { offset.rotate(@rotation) }
-
 // Returns a vessel's motion over the ground, in knots to the right and upward.
-pub fn Frame.velocity(self, vessel: Vessel) -> Vec2<F64> { vessel.velocity().rotate(@rotation) }
+pub fn Frame.velocity(self, vessel: Vessel) -> Vec2<F64> { @turn(vessel.velocity()) }
 
 // No frame changes the distance between two vessels by more than a rounding error. A millionth of a
 // nautical mile is under 2 mm.

@@ -1,13 +1,14 @@
 // Says in a sentence why a target has her label.
 import ./bearing { Bearing }
-import ./encounter { Encounter, Margins, Zone }
+import ./encounter { Encounter, Margins, Side, Zone }
 import ./sectors { Light }
 
 pub fn explain(meeting: Encounter, margins: Margins) -> Text {
   target = encounter.zone(meeting.bearing, margins)
   own = encounter.zone(meeting.aspect, margins)
-  from_zones(target, own)
-    else "She's {side_of(meeting.bearing)}, and shows {sidelights(meeting.aspect)}."
+  if from_zones(target, own) is some(sentence) { return sentence }
+  side = encounter.side_of(meeting.bearing)
+  "She's {in_words(side)}, and shows {sidelights(meeting.aspect)}."
 }
 
 // Returns none for a crossing, which takes the sides to explain.
@@ -22,13 +23,10 @@ table from_zones(target: Zone, own: Zone) -> Str? {
   _                | _                => none
 }
 
-fn side_of(relative: Bearing) -> Str {
-  if relative == 0 { return "dead ahead" }
-  if Light.green.sector().has(relative) {
-    "on own ship's starboard side"
-  } else {
-    "on own ship's port side"
-  }
+table in_words(side: Side) -> Str {
+  :dead_ahead => "dead ahead"
+  :starboard  => "on own ship's starboard side"
+  :port       => "on own ship's port side"
 }
 
 fn sidelights(aspect: Bearing) -> Text {

@@ -79,15 +79,15 @@ fn findings(seen: Sighting, margins: Margins) -> Html {
     cell(:aspect, bearing.show(seen.encounter.aspect)),
     card(:label, palette.of_label(seen.label)),
     cell(:label, seen.label.text),
-    cell(:cpa, seen.approach.map(closest => "{closest.cpa} NM") else "-"),
-    cell(:tcpa, seen.approach.map(closest => "{closest.tcpa} min") else "-"),
+    cell(:cpa, seen.cpa_figure(unit: " NM")),
+    cell(:tcpa, seen.tcpa_figure(unit: " min")),
     if seen.duty is none {
       ""
     } else {
       svg.group("risk", svg.origin, card(:gives_way, palette.risk))
     },
-    cell(:gives_way, seen.duty?.gives_way.name else "-"),
-    cell(:rule, seen.duty?.rule.text() else "-"),
+    cell(:gives_way, seen.gives_way_figure()),
+    cell(:rule, seen.rule_figure()),
     cell(:why, reason.explain(seen.encounter, margins)),
   ])
 }

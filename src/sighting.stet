@@ -26,6 +26,22 @@ pub fn Sighting.range_figure(self) -> Text {
   miles.to_fixed(if miles < 0.1 { 3 } else { 2 })
 }
 
+// The table and the answer key both give this for a figure that doesn't apply.
+const no_figure = "-"
+
+// Only a closing target has these two. `unit` follows the figure, if there is one.
+pub fn Sighting.cpa_figure(self, unit: Str = "") -> Text {
+  @approach.map(closest => "{closest.cpa}{unit}") else no_figure
+}
+
+pub fn Sighting.tcpa_figure(self, unit: Str = "") -> Text {
+  @approach.map(closest => "{closest.tcpa}{unit}") else no_figure
+}
+
+// Only a target with a risk of collision has these two.
+pub fn Sighting.gives_way_figure(self) -> Text { @duty?.gives_way.name else no_figure }
+pub fn Sighting.rule_figure(self) -> Text { @duty?.rule.text() else no_figure }
+
 pub fn sight(own: Vessel, target: Vessel, margins: Margins, limits: Limits) -> Sighting {
   // Both angles are measured from a heading, and along the same line of sight.
   claim (own.heading + result.encounter.bearing) % 3600 == own.bearing_to(target)
