@@ -5,7 +5,7 @@ import ./model
 import ./samples { Sample }
 import ./scene { Vessel }
 
-fn name_in_key(name: Str) -> Text {
+fn name_in_answer_key(name: Str) -> Text {
   own = Vessel { name: "Own", east: 0.0, north: 0.0, heading: 0, course: 0, speed: 0.0 }
   situation = samples.scene_of(own, [Vessel { ..own, name, east: 1.0 }])
   [_, line, ""] = write(situation, usual_margins, usual_limits).split('\n').list()
@@ -15,26 +15,26 @@ fn name_in_key(name: Str) -> Text {
   cells[1]
 }
 
-expect name_in_key("a\t\tb\u{0}c\u{1b}[0m\u{1f}\u{7f}\u{80}\u{9f}d") == "a  b c [0m    d"
+expect name_in_answer_key("a\t\tb\u{0}c\u{1b}[0m\u{1f}\u{7f}\u{80}\u{9f}d") == "a  b c [0m    d"
 
 test "a name is given whole" {
   name = each("<Æ> & \"Щ\" ~\u{a0}⛵", "a\u{200d}\u{200f}b", "W".repeat(500))
-  expect name_in_key(name) == name
+  expect name_in_answer_key(name) == name
 }
 
 test "no name adds a column or a line" (name: Text) {
-  expect name_in_key(name).char_count() == name.char_count()
+  expect name_in_answer_key(name).char_count() == name.char_count()
 }
 
-test "the key, the table and the tags agree, in the example and in awkward scenes" {
+test "the answer key, the table and the tags agree, in the example and in awkward scenes" {
   expect_agreement(samples.named(each(samples.Name.all)))
 }
 
-test "the key, the table and the tags agree about scattered vessels" (seed: u64) {
+test "the answer key, the table and the tags agree about scattered vessels" (seed: u64) {
   expect_agreement(samples.scattered(seed))
 }
 
-test "the key, the table and the tags agree about any vessels" (
+test "the answer key, the table and the tags agree about any vessels" (
   own: Vessel,
   a: Vessel,
   b: Vessel,
@@ -45,7 +45,7 @@ test "the key, the table and the tags agree about any vessels" (
   expect_agreement(Sample { situation, margins, limits })
 }
 
-// The table's cells, in the order of the key's columns after the name.
+// The table's cells, in the order of the answer key's columns after the name.
 const cell_classes: [Str] = [
   "range", "trend", "relative", "aspect", "label", "cpa", "tcpa", "gives_way", "rule",
 ]

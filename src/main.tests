@@ -224,7 +224,7 @@ test "a damaged scene is drawn or refused" (position: u16, new_byte: u8?) {
 }
 
 // Checks all that --table prints. `rows` has " | " for each tab.
-fn expect_key(options: Str, scene: Str, rows: Str) {
+fn expect_answer_key(options: Str, scene: Str, rows: Str) {
   header = "no | name | range | trend | relative | aspect | label | cpa | tcpa | gives-way | rule"
   stdout = "{header}\n{rows}".trim().replace(" | ", "\t") + "\n"
   with_tool(() => {
@@ -255,7 +255,7 @@ test "the answer key for one of each meeting" with scenarios {
     6 | Passed | 2.06 | opening | 194.0 | 194.0 | overtaking | - | - | - | -
     7 | Consort | 0.050 | steady | 090.0 | 270.0 | crossing | - | - | - | -
     """
-  expect_key("", scene, rows)
+  expect_answer_key("", scene, rows)
 }
 
 test "the answer key for the edges of the limits, and sides that are in doubt" with scenarios {
@@ -280,7 +280,7 @@ test "the answer key for the edges of the limits, and sides that are in doubt" w
     7 | An hour | 2.00 | closing | 000.0 | 180.0 | overtaking | 0.00 | 60.0 | own | 13
     8 | Later | 2.00 | closing | 000.0 | 180.0 | overtaking | 0.00 | 60.1 | - | -
     """
-  expect_key("", scene, rows)
+  expect_answer_key("", scene, rows)
 }
 
 test "the answer key for different kinds" with scenarios {
@@ -301,7 +301,7 @@ test "the answer key for different kinds" with scenarios {
     5 | Barge | 1.00 | closing | 000.0 | 180.0 | overtaking | 0.00 | 10.0 | own | 13
     6 | Cable ship | 1.00 | closing | 180.0 | 000.0 | overtaking | 0.00 | 30.0 | target | 13
     """
-  expect_key("", scene, rows)
+  expect_answer_key("", scene, rows)
 }
 
 test "the answer key for overtaking, whatever the kinds" with scenarios {
@@ -320,7 +320,7 @@ test "the answer key for overtaking, whatever the kinds" with scenarios {
     4 | Drifter | 2.00 | closing | 000.0 | 000.0 | head-on | 0.00 | 12.0 | both | 8
     5 | Backing | 0.50 | closing | 180.0 | 180.0 | overtaking | 0.00 | 15.0 | both | 13
     """
-  expect_key("", scene, rows)
+  expect_answer_key("", scene, rows)
 }
 
 test "the answer key for other margins and limits, and vessels that are set sideways"
@@ -338,7 +338,7 @@ test "the answer key for other margins and limits, and vessels that are set side
     3 | Set down | 3.00 | closing | 020.0 | 020.0 | crossing | 0.00 | 10.0 | both | 8
     4 | Tern | 3.00 | closing | 000.0 | 000.0 | head-on | 0.58 | 10.0 | - | -
     """
-  expect_key("--band 10 --cpa 0.25 --tcpa 30", scene, rows)
+  expect_answer_key("--band 10 --cpa 0.25 --tcpa 30", scene, rows)
 }
 
 test "the answer key for ranges that are halfway, or exactly a tenth of a mile" with scenarios {
@@ -363,11 +363,11 @@ test "the answer key for ranges that are halfway, or exactly a tenth of a mile" 
     7 | G | 0.063 | closing | 010.0 | 010.0 | crossing | 0.01 | 0.2 | both | 8
     8 | H | 0.37 | closing | 000.0 | 000.0 | head-on | 0.00 | 1.1 | both | 14
     """
-  expect_key("", scene, rows)
+  expect_answer_key("", scene, rows)
 }
 
 test "the answer key for no targets is just its header" with scenarios {
-  expect_key("", "own Osprey: east 0, north 0, heading 000, course 000, speed 10\n", "")
+  expect_answer_key("", "own Osprey: east 0, north 0, heading 000, course 000, speed 10\n", "")
 }
 
 test "no answer key is given for a wrong kind or a wrong limit" with scenarios {
@@ -462,7 +462,7 @@ test "the answer key is the same at any range, even for targets beyond it" with 
     1 | Tern | 1.50 | closing | 045.0 | 315.0 | crossing | 0.00 | 5.3 | own | 15
     2 | Skua | 3.00 | closing | 180.0 | 000.0 | overtaking | 0.00 | 60.0 | target | 13
     """
-  expect_key(each("", "--range 3", "--range 0.25"), close_quarters, rows)
+  expect_answer_key(each("", "--range 3", "--range 0.25"), close_quarters, rows)
 }
 
 test "the answer key at the least range" with scenarios {
@@ -471,7 +471,7 @@ test "the answer key at the least range" with scenarios {
     target Dinghy: east 0.2, north 0, heading 270, course 270, speed 4, kind sailing
     """
   row = "1 | Dinghy | 0.20 | closing | 000.0 | 000.0 | head-on | 0.00 | 1.2 | own | 18"
-  expect_key("--range 0.25", scene, row)
+  expect_answer_key("--range 0.25", scene, row)
 }
 
 test "the answer key at the greatest range" with scenarios {
@@ -480,7 +480,7 @@ test "the answer key at the greatest range" with scenarios {
     target Tanker: east 0.5, north 40, heading 180, course 180, speed 18
     """
   row = "1 | Tanker | 40.00 | closing | 000.7 | 000.7 | head-on | 0.50 | 80.0 | both | 14"
-  expect_key("--range 96 --tcpa 90", scene, row)
+  expect_answer_key("--range 96 --tcpa 90", scene, row)
 }
 
 const on_the_edges = """
@@ -500,7 +500,7 @@ test "the answer key for the edge of head-on, and a band with no width" with sce
     4 | Skua | 1.00 | steady | 112.5 | 292.5 | doubtful | - | - | - | -
     5 | Petrel | 1.00 | steady | 112.6 | 292.6 | overtaking | - | - | - | -
     """
-  expect_key("--head-on 10 --band 0", on_the_edges, rows)
+  expect_answer_key("--head-on 10 --band 0", on_the_edges, rows)
 }
 
 test "the answer key for a scene that another editor saved, with odd names" with scenarios {
@@ -518,7 +518,7 @@ test "the answer key for a scene that another editor saved, with odd names" with
     1 | Pilot: No. 1 | 4.24 | closing | 045.0 | 315.0 | crossing | 0.00 | 18.0 | own | 15
     2 | Sloop, kind sailing | 4.00 | closing | 000.0 | 000.0 | head-on | 0.00 | 15.0 | both | 14
     """
-  expect_key("--out -", scene.replace("\n", "\r\n"), rows)
+  expect_answer_key("--out -", scene.replace("\n", "\r\n"), rows)
 }
 
 const hard_to_round = """
@@ -536,7 +536,7 @@ test "the answer key for a halfway CPA, and a range that's barely closing" with 
     3 | On station | 0.040 | steady | 000.0 | 180.0 | overtaking | - | - | - | -
     4 | Close | 0.100 | steady | 090.0 | 270.0 | crossing | - | - | - | -
     """
-  expect_key("", hard_to_round, rows)
+  expect_answer_key("", hard_to_round, rows)
 }
 
 test "two vessels on one line, or a target within a metre, are refused" with scenarios {

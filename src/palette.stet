@@ -5,7 +5,7 @@ import ./sectors { Light }
 pub const paper = "#ffffff"
 pub const ink = "#16222f"
 pub const faint_ink = "#55636f"
-pub const rule = "#d5dce3"
+pub const divider = "#d5dce3"
 pub const sea = "#0c1b2e"
 pub const grid = "#7f96b0"
 pub const own_hull = "#ffffff"

@@ -125,7 +125,7 @@ table hue_for(red: Bool, green: Bool, blue: Bool) -> Str {
   _     | _     | _     => "another"
 }
 
-test "each light, band and line has its own color, in the plots and in the key" {
+test "each light, band and line has its own color, in the plots and in the legend" {
   sheet = example()
   (class, wanted) = each(
     ("green", "green"),

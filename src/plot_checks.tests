@@ -29,7 +29,7 @@ pub fn expect_true_plots(sample: Sample) {
     tag_checks.expect_true_tags(panel)
   }
 
-  // The key explains a hollow arrowhead just if there is one.
+  // The legend explains a hollow arrowhead just if there is one.
   expect all(shapes, "key/entry/track/hollow_head").size
     == min(all(shapes, "north-up/cut/hollow_head").size, 1)
 

@@ -43,7 +43,7 @@ pub fn draw(situation: Scene, sightings: [Sighting], margins: Margins, width: F6
     rows.push("{motion("{index + 1}. {target.name}", target)}{findings(sightings[index], margins)}")
   }
 
-  divider = svg.line("divider", vec2(0.0, 29.0), vec2(width, 29.0), Pen { color: palette.rule })
+  divider = svg.line("divider", vec2(0.0, 29.0), vec2(width, 29.0), Pen { color: palette.divider })
   var listing: Html = ""
   for index, row in rows {
     listing.add(svg.group("row", vec2(0.0, F64(index) * row_height + 20.0), "{row}{divider}"))

@@ -5,7 +5,7 @@ import ./approach { Limits }
 import ./bearing
 import ./encounter { Margins }
 import ./frame
-import ./key
+import ./legend
 import ./lettering
 import ./palette
 import ./plot { Plot }
@@ -18,8 +18,8 @@ import ./svg { Font }
 const width = 1440.0
 const margin = 40.0
 const inner_width = width - 2.0 * margin
-const key_top = 820.0
-const gap_below_key = 14.0
+const legend_top = 820.0
+const gap_below_legend = 14.0
 
 pub fn draw(situation: Scene, margins: Margins, limits: Limits, range: Range? = none) -> Text {
   // With a range, no plot is drawn to any other scale.
@@ -38,8 +38,8 @@ pub fn draw(situation: Scene, margins: Margins, limits: Limits, range: Range? = 
   bow_up_heading = "Own ship's frame: bow up, heading {bearing.show(situation.own.heading)}"
 
   has_cut_vector = situation.vessels().any(vessel => plot_scale.cuts_vector(situation.own, vessel))
-  (strip, key_height) = key.draw(margins, limits, has_cut_vector, inner_width)
-  roster_top = key_top + key_height + gap_below_key
+  (strip, legend_height) = legend.draw(margins, limits, has_cut_vector, inner_width)
+  roster_top = legend_top + legend_height + gap_below_legend
   listing = roster.draw(situation, sightings, margins, inner_width)
   title_font = Font { color: palette.ink, size: 28, weight: :bold }
   body: List<Html> = [
@@ -56,7 +56,7 @@ pub fn draw(situation: Scene, margins: Margins, limits: Limits, range: Range? = 
     }),
     panel("north-up", 375.0, "North up", north_up.draw(situation, sightings)),
     panel("bow-up", 1065.0, bow_up_heading, bow_up.draw(situation, sightings)),
-    svg.group("key", vec2(margin, key_top), strip),
+    svg.group(legend.svg_class, vec2(margin, legend_top), strip),
     svg.group("roster", vec2(margin, roster_top), listing),
   ]
 

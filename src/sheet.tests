@@ -1,5 +1,5 @@
 // The sheet as a whole: its title, its note, its layout, and what its parts have to agree on. Each
-// part has its own tests, in plot.tests, tag.tests, key.tests and roster.tests.
+// part has its own tests, in plot.tests, tag.tests, legend.tests and roster.tests.
 import ./drawn { Shape, all, only }
 import ./geometry { Rectangle }
 import ./panels
@@ -42,7 +42,7 @@ test "the note states the range, and how many targets are beyond it" {
   expect note.ends_with("of motion over the ground. {ending}")
 }
 
-test "everything is on the page, and the plots, the key and the table are apart" {
+test "everything is on the page, and the plots, the legend and the table are apart" {
   shapes = each(
     samples.named(:tideway).shapes(),
     samples.named(:alone).shapes(),

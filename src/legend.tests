@@ -1,9 +1,9 @@
-// Reads the strip under the plots of a finished sheet.
+// Reads the legend of a finished sheet, where its class is "key".
 import ./drawn { all, only }
 import ./samples { Sample, running_out, two_vessels, widest_limits }
 import ./scale { Range }
 
-test "the key gives the margins that were used" {
+test "the legend gives the margins that were used" {
   margins = Margins { band: 2.5, head_on: 3 }
   shapes = Sample { ..samples.parse(two_vessels), margins }.shapes()
   details = drawn.words(shapes, "key/entry/detail")
@@ -11,7 +11,7 @@ test "the key gives the margins that were used" {
   expect details.has("22.5° ± 2.5° abaft the beam") and details.has("head-on: both within 3.0°")
 }
 
-test "no entry in the key runs into another, or off its card" {
+test "no entry in the legend runs into another, or off its card" {
   margins = Margins { band: 22.5, head_on: 22.5 }
   (text, range, count): (Str, Range?, Int) = each((two_vessels, none, 8), (running_out, some(3), 9))
   shapes = Sample { ..samples.parse(text, range), margins, limits: widest_limits }.shapes()
@@ -26,7 +26,7 @@ test "no entry in the key runs into another, or off its card" {
   }
 }
 
-test "each sample in the key is beside its own name, and the band is as wide as was asked" {
+test "each sample in the legend is beside its own name, and the band is as wide as was asked" {
   margins = Margins { band: 20, head_on: 3 }
   shapes = Sample { ..samples.parse(two_vessels), margins, limits: widest_limits }.shapes()
   entries = drawn.groups(shapes, "key/entry")
@@ -53,7 +53,7 @@ test "each sample in the key is beside its own name, and the band is as wide as 
   expect all(shapes, "key/entry/band")[0].spans(92.5, 132.5)
 }
 
-test "the key shows a hollow arrowhead as the plots do, beside its name" {
+test "the legend shows a hollow arrowhead as the plots do, beside its name" {
   shapes = samples.parse(running_out, range: 3).shapes()
   entry = drawn.groups(shapes, "key/entry")[8]
   expect only(entry, "name").words == "Hollow arrowhead"

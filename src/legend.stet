@@ -1,4 +1,4 @@
-// The strip that says what the colors and lines mean.
+// The strip under the plots, which says what the colors and lines mean.
 import markup
 import vectors { vec2 }
 import ./approach { Limits }
@@ -7,6 +7,9 @@ import ./palette
 import ./sectors { Light }
 import ./svg { Font, Point }
 import ./symbols
+
+// Its class in the SVG. Everywhere else it's the legend, so that it isn't taken for the answer key.
+pub const svg_class = "key"
 
 data Entry { sample: Html, name: Text, detail: Text }
 
