@@ -23,15 +23,13 @@ fn refusal(exit_code: u8, message: Str) -> CommandResult {
 
 // ## Reading a scene
 
-test "a file or standard input is drawn, and printed or saved" with scenarios {
+test "a file or standard input is drawn, and printed" with scenarios {
   with_tool(() => {
     printed = run_command("in")
     expect printed.exit_code == 0 and printed.stderr == ""
     expect printed.stdout.starts_with("<svg ") and printed.stdout.ends_with("</svg>\n")
     expect run_command("", input: two_targets) == printed
     expect run_command("- -o -", input: two_targets) == printed
-    expect run_command("in -o old.svg") == CommandResult {}
-    expect read_file("old.svg") == printed.stdout
   })
 }
 
@@ -436,11 +434,17 @@ test "the answer key at the greatest range" with scenarios {
 
 // ## Saving with --out
 
-test "--out replaces any other file, even one of the scene's size" with scenarios {
+// The option for each output, and what its messages call it.
+const outputs: [(Str, Str)] = [("", "diagram"), ("--table", "answer key")]
+
+test "--out saves what would be printed, in place of a file that isn't a scene" with scenarios {
   with_tool(() => {
-    write_file("old.svg", each("", "x".repeat(two_targets.size), two_targets + "x"))
-    expect run_command("{each("in", "-")} -o old.svg", input: two_targets) == CommandResult {}
-    expect read_file("old.svg") == run_command("in").stdout
+    (long_word, with_a_mistake) = ("x".repeat(300), two_targets + "x")
+    write_file("old.svg", each("old", "", long_word, with_a_mistake))
+    option = each(outputs).0
+    expect run_command("{option} {each("in", "-")} -o old.svg", input: two_targets)
+      == CommandResult {}
+    expect read_file("old.svg") == run_command("{option} in").stdout
   })
 }
 
@@ -471,7 +475,8 @@ test "however a scene is given and --out is spelled, the scene survives" with sc
   with_tool(() => {
     text = each(two_targets, "\u{feff}{two_targets.replace("\n", "\r\n")}")
     write_file("in", text)
-    expect run_command("{each("in", "./in", "-", "")} -o {each("in", "./in")}", input: text)
+    (option, source) = (each(outputs).0, each("in", "./in", "-", ""))
+    expect run_command("{option} {source} -o {each("in", "./in")}", input: text)
       == refusal(2, "--out would overwrite the scene")
     expect read_file("in") == text
   })
@@ -535,29 +540,15 @@ test "--out refuses just the files that the command would read as a scene" (
 
 test "a failure says why, and changes no file" with scenarios {
   with_tool(() => {
-    expect run_command("-o old.svg", input: "own A: east 0")
+    (option, output) = each(outputs)
+    expect run_command("{option} -o old.svg", input: "own A: east 0")
       == refusal(1, "line 1: north is missing")
     write_file("latin", [0xe9])
-    expect run_command("latin -o old.svg") == refusal(1, "the scene isn't UTF-8 text")
-    expect run_command("x -o old.svg") == refusal(2, "\"x\": no such file or folder")
-    expect run_command("in -o ./in") == refusal(2, "--out would overwrite the scene")
-    expect run_command("in -o no/x")
-      == refusal(3, "the diagram wasn't written: \"no/x\": no such file or folder")
+    expect run_command("{option} latin -o old.svg") == refusal(1, "the scene isn't UTF-8 text")
+    expect run_command("{option} x -o old.svg") == refusal(2, "\"x\": no such file or folder")
+    expect run_command("{option} in -o no/x")
+      == refusal(3, "the {output} wasn't written: \"no/x\": no such file or folder")
     expect read_file("old.svg") == "old" and read_file("in") == two_targets
-  })
-}
-
-test "an answer key is saved with the same care as a diagram" with scenarios {
-  with_tool(() => {
-    expect run_command("--table {each("in", "-")} -o ./in", input: two_targets)
-      == refusal(2, "--out would overwrite the scene")
-    expect run_command("--table -o old.svg", input: "own A: east 0").exit_code == 1
-    expect run_command("--table in -o no/x")
-      == refusal(3, "the answer key wasn't written: \"no/x\": no such file or folder")
-    expect read_file("old.svg") == "old" and read_file("in") == two_targets
-
-    expect run_command("--table in -o old.svg") == CommandResult {}
-    expect read_file("old.svg") == run_command("--table in").stdout
   })
 }
 
