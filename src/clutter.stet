@@ -54,7 +54,13 @@ fn Owner.add(edit self, vessel: Int) {
   self = if @is_other_than(vessel) { :several } else { :only(vessel) }
 }
 
-fn Owner.is_other_than(self, vessel: Int) -> Bool { self != :nobody and self != :only(vessel) }
+fn Owner.is_other_than(self, vessel: Int) -> Bool {
+  match self {
+    :nobody => false
+    :only(owner) => owner != vessel
+    :several => true
+  }
+}
 
 pub type Clutter {
   inks: List<Inks>,
