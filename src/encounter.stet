@@ -12,7 +12,7 @@ pub table Label | text: Str {
 
 pub data Margins { band: Margin, head_on: Margin }
 
-// NOTES.md says why these were chosen.
+// Annex I of the collision rules lets a light show up to 5 degrees past its sector.
 pub const usual_margins = Margins { band: 5, head_on: 6 }
 
 pub data Encounter {

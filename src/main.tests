@@ -214,6 +214,16 @@ fn expect_answer_key(options: Str, scene: Str, rows: Str) {
   })
 }
 
+const readme: [u8] = embed "../README.md"
+const example: [u8] = embed "../examples/tideway.txt"
+
+test "README.md shows the example's answer key as it's printed" with scenarios {
+  with_tool(() => {
+    write_file("tideway.txt", example)
+    expect readme.contains("```\n{run_command("tideway.txt --table").stdout}```\n")
+  })
+}
+
 test "the answer key for one of each meeting" with scenarios {
   scene = """
     title One of each
