@@ -173,8 +173,9 @@ test "--range takes hundredths of a mile from 0.25 to 96, read as --cpa is" with
       expect run_command("in --range {value}").exit_code == 0
     }
 
+    option = each("", "--table")
     for value in "0.24 96.01 1.505 0 -3 far NaN".words() {
-      refused = run_command("--range {value} {each("", "--table")}", input: close_quarters)
+      refused = run_command("--range {value} {option}", input: close_quarters)
       expect refused.exit_code == 2 and refused.stdout == "" and refused.stderr.contains("--range")
     }
 

@@ -1,12 +1,12 @@
 // Scenes to try the tags on. What's checked is in tag_checks.tests.
+import ./approach { Limits }
 import ./drawn { all, only }
+import ./encounter { Margins }
 import ./geometry { Rectangle, are_apart, gap_between }
 import ./panels
 import ./plot_checks { expect_true_plots }
 import ./samples { Sample }
 import ./tag_checks { expect_clear_tags, expect_tags_hide_nothing, expect_true_leaders }
-import ./encounter
-import ./approach
 
 test "each vessel in the example has one tag in each plot, with her name and her label" {
   for panel in panels.both(samples.named(:tideway)) {
@@ -115,8 +115,8 @@ test "a tag keeps off the back of an arrowhead, as well as its tip" {
     """
   expect_true_plots(Sample {
     ..samples.parse(text, range: 3),
-    margins: encounter.Margins { band: 4.1, head_on: 11 },
-    limits: approach.Limits { cpa: 11.12, tcpa: 66 },
+    margins: Margins { band: 4.1, head_on: 11 },
+    limits: Limits { cpa: 11.12, tcpa: 66 },
   })
 }
 
