@@ -11,7 +11,9 @@ pub fn write(situation: Scene, margins: Margins, limits: Limits) -> Text {
   var text = Text(header)
   for index, seen in sighting.sight_all(situation, margins, limits) {
     name = without_control_characters(situation.targets[index].name)
-    text.add("{index + 1}\t{name}\t{findings(seen).join("\t")}\n")
+    text.add("{index + 1}\t{name}")
+    for cell in findings(seen) { text.add("\t{cell}") }
+    text.add("\n")
   }
 
   text
